@@ -1,0 +1,41 @@
+// What a client may send: one JSON object on each line.
+import json { Json }
+import ./grid { Grid }
+
+pub const max_line_size = 1 << 20
+const max_side = 4096
+const max_cells = 1 << 18
+
+// The client names each call, and every reply to it carries that name.
+pub type CallId = Text where 1 <= it.size <= 64
+
+pub type Request = draft(Draft)
+pub Request is Json { tag = :member("call") }
+
+pub data Draft { id: CallId, grid: List<Text> }
+
+// Why a call wasn't carried out, in words for the client.
+pub data Refusal { message: Text }
+
+// Returns none if the line isn't a call at all.
+pub fn id_of(line: [u8]) -> CallId? {
+  message = json.parse(line) catch _ { return none }
+  CallId.of(try message.at("id").as_text())
+}
+
+// Unknown fields are refused, so that a misspelled one isn't silently ignored.
+pub fn parse(line: [u8]) -> Request fails Refusal {
+  json.decode_strict<Request>(line) catch e { fail Refusal { message: "{e}" } }
+}
+
+pub fn read_grid(field: Str, picture: [Text]) -> Grid fails Refusal {
+  if picture.size > max_side or picture.any(row => row.size > max_side) {
+    fail Refusal { message: "\"{field}\": may have at most {max_side} rows and {max_side} columns" }
+  }
+
+  if picture.sum(row => row.size) > max_cells {
+    fail Refusal { message: "\"{field}\": may have at most {max_cells} cells" }
+  }
+
+  Grid.parse(picture) catch e { fail Refusal { message: "\"{field}\": {e}" } }
+}

@@ -1,0 +1,84 @@
+// How a loom is set up, what that weaves, and the smallest setup for a design.
+import ./grid { Grid }
+
+// Shafts and pedals count from 0.
+pub data Setup {
+  threading: List<Size>,    // the shaft of each lengthwise thread
+  tie_up: Grid,             // a row for each pedal, which marks the shafts that it lifts
+  pedal_order: List<Size>,  // the pedal to press for each row of cloth
+}
+  where threading.all(shaft => shaft < tie_up.width)
+    and pedal_order.all(pedal => pedal < tie_up.height())
+
+pub fn Setup.shafts(self) -> Size { @tie_up.width }
+
+pub fn Setup.pedals(self) -> Size { @tie_up.height() }
+
+// A thread passes over just where the row's pedal lifts the thread's shaft.
+pub spec fn weaves(setup: Setup, grid: Grid) -> Bool {
+  setup.pedal_order.size == grid.height()
+    and setup.threading.size == grid.width
+    and every row, pedal in setup.pedal_order {
+      every column, shaft in setup.threading {
+        grid.rows[row][column] == setup.tie_up.rows[pedal][shaft]
+      }
+    }
+}
+
+pub fn Setup.weave(self) -> Grid {
+  claim weaves(self, result)
+
+  Grid.filled_by(
+    @pedal_order.size,
+    @threading.size,
+    (row, column) => @tie_up.rows[@pedal_order[row]][@threading[column]],
+  )
+}
+
+// Threads that always move together share a shaft, and rows that are alike share a pedal. Both are
+// numbered in the order of their first use.
+pub fn Setup.derive(design: Grid) -> Setup {
+  claim weaves(result, design)
+
+  shafts = group_alike(design.transposed().rows)
+  pedals = group_alike(design.rows)
+  tie_up = Grid.filled_by(
+    pedals.firsts.size,
+    shafts.firsts.size,
+    (pedal, shaft) => design.rows[pedals.firsts[pedal]][shafts.firsts[shaft]],
+  )
+  Setup { threading: shafts.group_of, tie_up, pedal_order: pedals.group_of }
+}
+
+data Groups {
+  group_of: List<Size>,  // the group of each line
+  firsts: List<Size>,    // the first line of each group
+}
+
+fn group_alike(lines: [List<Bool>]) -> Groups {
+  claim result.group_of.size == lines.size
+  claim every first in result.firsts { first < lines.size }
+  claim every at, group in result.group_of {
+    group < result.firsts.size and lines[result.firsts[group]] == lines[at]
+  }
+
+  var group_of = List<Size>(), firsts = List<Size>(), seen = Map<List<Bool>, Size>()
+  for at, line in lines {
+    invariant group_of.size == at
+    invariant every first in firsts { first < at }
+    invariant every cells, group in seen { group < firsts.size and lines[firsts[group]] == cells }
+    invariant every done, group in group_of {
+      group < firsts.size and lines[firsts[group]] == lines[done]
+    }
+
+    if seen.get(line) is some(group) {
+      group_of.push(group)
+    } else {
+      seen[line] = firsts.size
+      group_of.push(firsts.size)
+      firsts.push(at)
+    }
+  }
+
+  Groups { group_of, firsts }
+}
