@@ -39,6 +39,14 @@ pub fn Setup.weave(self) -> Grid {
 // numbered in the order of their first use.
 pub fn Setup.derive(design: Grid) -> Setup {
   claim weaves(result, design)
+  claim every other: Setup {
+    if weaves(other, design) {
+      result.shafts() <= other.shafts() and result.pedals() <= other.pedals()
+    }
+  } by {
+    needs_every_group(design.transposed().rows, other.threading, other.shafts())
+    needs_every_group(design.rows, other.pedal_order, other.pedals())
+  }
 
   shafts = group_alike(design.transposed().rows)
   pedals = group_alike(design.rows)
@@ -62,11 +70,15 @@ fn group_alike(lines: [List<Bool>]) -> Groups {
     group < result.firsts.size and lines[result.firsts[group]] == lines[at]
   }
 
+  claim are_all_different(lines, result.firsts)
+
   var group_of = List<Size>(), firsts = List<Size>(), seen = Map<List<Bool>, Size>()
   for at, line in lines {
     invariant group_of.size == at
     invariant every first in firsts { first < at }
     invariant every cells, group in seen { group < firsts.size and lines[firsts[group]] == cells }
+    invariant every first in firsts { seen.has(lines[first]) }
+    invariant are_all_different(lines, firsts)
     invariant every done, group in group_of {
       group < firsts.size and lines[firsts[group]] == lines[done]
     }
@@ -81,4 +93,24 @@ fn group_alike(lines: [List<Bool>]) -> Groups {
   }
 
   Groups { group_of, firsts }
+}
+
+spec fn are_all_different(lines: [List<Bool>], chosen: [Size]) -> Bool {
+  every a in 0..chosen.size {
+    every b in 0..a { lines.get(chosen[a]) != lines.get(chosen[b]) }
+  }
+}
+
+// If only lines that are alike may share a slot, there's at least one slot for each group.
+proof fn needs_every_group(lines: [List<Bool>], slot_of: [Size], slots: Size) {
+  require slot_of.size == lines.size, every slot in slot_of { slot < slots }
+  require every a in 0..lines.size {
+    every b in 0..lines.size {
+      if slot_of[a] == slot_of[b] { lines[a] == lines[b] }
+    }
+  }
+
+  claim group_alike(lines).firsts.size <= slots
+
+  pigeonhole_in_range(group_alike(lines).firsts, first => slot_of[first], 0, slots)
 }
