@@ -30,6 +30,21 @@ test "a draft gives the threading, the tie-up and the pedal order" with scenario
   with_server(() => { expect ask(plain_call) == plain_reply })
 }
 
+test "loose threads are flagged in both directions and on both faces" with scenarios {
+  with_server(() => {
+    call =
+      `{"id":"a","call":"floats","grid":["#.#.","#...","###."],"max_float":{"warp":2,"weft":2}}`
+    expect ask(call)
+      == `{"reply":"floats","id":"a","warp":[`
+        + `{"row":1,"column":1,"length":3,"face":"front"},`
+        + `{"row":1,"column":4,"length":3,"face":"back"}],"weft":[`
+        + `{"row":2,"column":2,"length":3,"face":"front"},`
+        + `{"row":3,"column":1,"length":3,"face":"back"}]}`
+    expect ask(call.replace(`"warp":2`, `"warp":3`)).contains(`"warp":[],"weft":[{`)
+    expect refusal(call.replace(`"warp":2`, `"warp":0`)).contains("max_float.warp")
+  })
+}
+
 test "a bad call is refused with a reason, and the connection carries on" with scenarios {
   with_server(() => {
     expect refusal(`{"id":"a","call":"draft","grid":["#.","#"]}`)

@@ -1,12 +1,15 @@
 // What the server sends: one JSON object on each line. Everything here counts from 1, as weavers
 // do.
 import json { Json }
+import ./floats { FloatLimits }
+import ./grid { Grid }
 import ./setup { Setup }
 
-pub type Reply = draft(Draft) | error(Error)
+pub type Reply = draft(Draft) | floats(Floats) | error(Error)
 pub Reply is Json { tag = :member("reply") }
 
 pub data Draft { id: Text, setup: Instructions }
+pub data Floats { id: Text, warp: List<LooseThread>, weft: List<LooseThread> }
 pub data Error { id: Text?, message: Text }
 
 pub fn Reply.line(self) -> Text { "{json.encode(self)}\n" }
@@ -28,4 +31,27 @@ pub fn Instructions.of(setup: Setup) -> Instructions {
     tie_up: setup.tie_up.picture(),
     pedal_order: setup.pedal_order.map(pedal => pedal + 1),
   }
+}
+
+// A float that's too long, which begins at this row and column.
+pub data LooseThread { row: Int, column: Int, length: Int, face: Face }
+
+pub type Face = front | back
+
+pub fn Floats.of(id: Str, design: Grid, limits: FloatLimits) -> Floats {
+  warp = floats.longer_than(limits.warp, design.transposed()).map(float => LooseThread {
+    row: float.start + 1,
+    column: float.thread + 1,
+    length: float.end - float.start,
+    face: if design.rows[float.start][float.thread] { :front } else { :back },
+  })
+
+  weft = floats.longer_than(limits.weft, design).map(float => LooseThread {
+    row: float.thread + 1,
+    column: float.start + 1,
+    length: float.end - float.start,
+    face: if design.rows[float.thread][float.start] { :back } else { :front },
+  })
+
+  Floats { id, warp, weft }
 }

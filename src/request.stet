@@ -1,5 +1,6 @@
 // What a client may send: one JSON object on each line.
 import json { Json }
+import ./floats { FloatLimits }
 import ./grid { Grid }
 
 pub const max_line_size = 1 << 20
@@ -9,10 +10,11 @@ const max_cells = 1 << 18
 // The client names each call, and every reply to it carries that name.
 pub type CallId = Text where 1 <= it.size <= 64
 
-pub type Request = draft(Draft)
+pub type Request = draft(Draft) | floats(Floats)
 pub Request is Json { tag = :member("call") }
 
 pub data Draft { id: CallId, grid: List<Text> }
+pub data Floats { id: CallId, grid: List<Text>, max_float: FloatLimits }
 
 // Why a call wasn't carried out, in words for the client.
 pub data Refusal { message: Text }

@@ -6,6 +6,9 @@ import ./reply { Instructions, Reply }
 import ./request { Refusal }
 import ./setup { Setup }
 
+// At worst, a design has as many loose threads as cells.
+const float_reply_memory_per_cell = 200
+
 pub const options: listener.Options = listener.Options {
   shutdown_timeout: 4s,
   files_per_connection: 0,
@@ -21,16 +24,24 @@ pub fn handle_connection(edit connection: Connection) {
     // This closes the connection, since the client may be speaking some other protocol.
     id = request.id_of(line)
       else return connection.send(last_line("a call is a JSON object with an id of 1 to 64 bytes"))
-    response = answer(line) catch Refusal { message } { Reply.error(reply.Error { id, message }) }
+    response = answer(edit connection, line) catch Refusal { message } {
+      Reply.error(reply.Error { id, message })
+    }
+
     connection.send(response.line())
   }
 }
 
-fn answer(line: [u8]) -> Reply fails Refusal {
+fn answer(edit connection: Connection, line: [u8]) -> Reply {
   match request.parse(line) {
     :draft(call) => {
       setup = Setup.derive(request.read_grid("grid", call.grid))
       :draft(reply.Draft { id: call.id, setup: Instructions.of(setup) })
+    }
+    :floats(call) => {
+      design = request.read_grid("grid", call.grid)
+      connection.reserve_memory(design.height() * design.width * float_reply_memory_per_cell)
+      :floats(reply.Floats.of(call.id, design, call.max_float))
     }
   }
 }
