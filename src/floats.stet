@@ -11,10 +11,13 @@ pub data FloatLimits { warp: Length, weft: Length }
 // The cells `start..end` along one thread.
 pub data Float { thread: Size, start: Size, end: Size }
 
-// These cells are all alike, and the thread changes face or ends on both sides of them.
+pub spec fn stays_on_one_face(cells: [Bool], start: Int, end: Int) -> Bool {
+  0 <= start < end <= cells.size and every at in start..end { cells[at] == cells[start] }
+}
+
+// A whole float: on both sides of it, the thread changes face or ends.
 pub spec fn is_float(cells: [Bool], start: Int, end: Int) -> Bool {
-  0 <= start < end <= cells.size
-    and (every at in start..end { cells[at] == cells[start] })
+  stays_on_one_face(cells, start, end)
     and (start == 0 or cells[start - 1] != cells[start])
     and (end == cells.size or cells[end] != cells[start])
 }
@@ -66,4 +69,62 @@ fn along_thread(limit: Length, thread: Size, cells: [Bool]) -> List<Float> {
   }
 
   found
+}
+
+// Every stretch of this thread that stays on one face is at most `limit` cells long.
+pub spec fn is_held_down(cells: [Bool], limit: Int) -> Bool {
+  every start in 0..cells.size {
+    every end in start + 1..=cells.size {
+      if stays_on_one_face(cells, start, end) { end - start <= limit }
+    }
+  }
+}
+
+pub fn FloatLimits.allow(self, cloth: Grid) -> Bool {
+  claim result
+    == ((every thread in cloth.transposed().rows { is_held_down(thread, @warp) })
+      and (every thread in cloth.rows { is_held_down(thread, @weft) }))
+
+  are_held_down(cloth.transposed(), @warp) and are_held_down(cloth, @weft)
+}
+
+fn are_held_down(threads: Grid, limit: Length) -> Bool {
+  claim result == every cells in threads.rows { is_held_down(cells, limit) }
+
+  found = longer_than(limit, threads)
+  if found.first() is some(float) {
+    prove found.has(float) and not is_held_down(threads.rows[float.thread], limit)
+    return false
+  }
+
+  prove every thread, cells in threads.rows {
+    every start in 0..cells.size {
+      every end in start + 1..=cells.size {
+        if stays_on_one_face(cells, start, end) { end - start <= limit }
+      }
+    }
+  } by {
+    if stays_on_one_face(cells, start, end) { widen_to_float(thread, cells, start, end, limit) }
+  }
+
+  true
+}
+
+// A stretch on one face is part of a float, so it's no longer than the longest of those.
+proof fn widen_to_float(thread: Size, cells: List<Bool>, start: Size, end: Size, limit: Int) {
+  require stays_on_one_face(cells, start, end)
+  require every float: Float {
+    float.thread != thread or not is_too_long(float, cells, limit)
+  }
+
+  claim end - start <= limit
+  decreases start + cells.size - end
+
+  if start > 0 and cells[start - 1] == cells[start] {
+    widen_to_float(thread, cells, start - 1, end, limit)
+  } else if end < cells.size and cells[end] == cells[start] {
+    widen_to_float(thread, cells, start, end + 1, limit)
+  } else {
+    prove not is_too_long(Float { thread, start, end }, cells, limit)
+  }
 }

@@ -20,6 +20,32 @@ pub fn Grid.transposed(self) -> Grid {
   Grid.filled_by(@width, @height(), (column, row) => @rows[row][column])
 }
 
+pub fn Grid.has_shape_of(self, other: Grid) -> Bool {
+  @width == other.width and @height() == other.height()
+}
+
+// Marks the cells where the two grids differ.
+pub fn Grid.differences(self, other: Grid) -> Grid {
+  require @has_shape_of(other)
+
+  Grid.filled_by(@height(), @width, (row, column) => @rows[row][column] != other.rows[row][column])
+}
+
+// Says whether any cell is marked in both grids.
+pub fn Grid.overlaps(self, other: Grid) -> Bool {
+  require @has_shape_of(other)
+
+  for row, cells in @rows {
+    for column, cell in cells {
+      if cell and other.rows[row][column] { return true }
+    }
+  }
+
+  false
+}
+
+pub fn Grid.marked_count(self) -> Int { @rows.sum(row => row.count(cell => cell)) }
+
 // Rows count from 0 here, and from 1 in the message.
 pub type PictureError = empty | uneven(row: Size) | bad_cell(row: Size)
 

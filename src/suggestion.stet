@@ -1,0 +1,73 @@
+// The rules that every suggestion meets. `Suggestion.vet` is the only way to make one, so the
+// search may propose anything at all.
+import ./brief { Brief }
+import ./floats { is_held_down }
+import ./grid { Grid }
+import ./setup { Setup, weaves }
+
+pub type Suggestion {
+  pub readonly grid: Grid,
+  pub readonly setup: Setup,
+  pub readonly changes: Grid,  // marks the cells that differ from the design
+  pub readonly changed: Int,   // how many of those there are
+}
+  claim weaves(@setup, @grid)
+
+// Returns the cloth as a suggestion, with its smallest setup, or none if it breaks the brief.
+pub fn Suggestion.vet(brief: Brief, take cloth: Grid) -> Suggestion? {
+  require cloth.has_shape_of(brief.design)
+
+  claim (result is not none)
+    == (fits_loom(brief, Setup.derive(cloth))
+      and keeps_motifs(brief, cloth)
+      and has_no_loose_thread(brief, cloth))
+  claim if result is some(suggestion) { suggestion.grid == cloth and meets(suggestion, brief) }
+
+  setup = Setup.derive(cloth)
+  if setup.shafts() > brief.loom.shafts or setup.pedals() > brief.loom.pedals { return none }
+  if not brief.max_float.allow(cloth) { return none }
+
+  changes = brief.design.differences(cloth)
+  if changes.overlaps(brief.protected) { return none }
+  changed = changes.marked_count()
+  Suggestion { grid: cloth, setup, changes, changed }
+}
+
+pub spec fn meets(suggestion: Suggestion, brief: Brief) -> Bool {
+  weaves(suggestion.setup, suggestion.grid)
+    and fits_loom(brief, suggestion.setup)
+    and keeps_motifs(brief, suggestion.grid)
+    and counts_every_change(brief.design, suggestion)
+    and has_no_loose_thread(brief, suggestion.grid)
+}
+
+spec fn fits_loom(brief: Brief, setup: Setup) -> Bool {
+  setup.shafts() <= brief.loom.shafts and setup.pedals() <= brief.loom.pedals
+}
+
+spec fn keeps_motifs(brief: Brief, cloth: Grid) -> Bool {
+  cloth.has_shape_of(brief.design) and every row in 0..cloth.height() {
+    every column in 0..cloth.width {
+      if brief.protected.rows[row][column] {
+        cloth.rows[row][column] == brief.design.rows[row][column]
+      }
+    }
+  }
+}
+
+spec fn counts_every_change(design: Grid, suggestion: Suggestion) -> Bool {
+  Suggestion { grid, changes, changed, .. } = suggestion
+  grid.has_shape_of(design)
+    and changes.has_shape_of(design)
+    and changed == changes.rows.sum(row => row.count(is_changed => is_changed))
+    and every row in 0..design.height() {
+      every column in 0..design.width {
+        changes.rows[row][column] == (grid.rows[row][column] != design.rows[row][column])
+      }
+    }
+}
+
+spec fn has_no_loose_thread(brief: Brief, cloth: Grid) -> Bool {
+  (every thread in cloth.transposed().rows { is_held_down(thread, brief.max_float.warp) })
+    and (every thread in cloth.rows { is_held_down(thread, brief.max_float.weft) })
+}
