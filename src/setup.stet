@@ -14,6 +14,11 @@ pub fn Setup.shafts(self) -> Size { @tie_up.width }
 
 pub fn Setup.pedals(self) -> Size { @tie_up.height() }
 
+// The setup for the transposed cloth, in which shafts and pedals trade places.
+pub fn Setup.transposed(self) -> Setup {
+  Setup { threading: @pedal_order, tie_up: @tie_up.transposed(), pedal_order: @threading }
+}
+
 // A thread passes over just where the row's pedal lifts the thread's shaft.
 pub spec fn weaves(setup: Setup, grid: Grid) -> Bool {
   setup.pedal_order.size == grid.height()
