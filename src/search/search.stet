@@ -1,0 +1,74 @@
+// Looks for the cloth nearest to a design that meets its brief. Finding the very nearest is
+// NP-hard, so this is a local search. It runs in short rounds, so that its caller can send what's
+// been found so far, or stop. It counts work and not time, so a brief always gets the same answers.
+import random { Rng }
+import ../brief { Brief }
+import ../grid { Grid }
+import ../suggestion { Suggestion, meets }
+import ./polish { Trial, polish }
+import ./rough
+
+const max_rounds = 40
+const trials_per_round = 50
+const work_per_round = 30_000_000  // in cells visited
+
+pub type Search {
+  rng: Rng = random.new(1),
+  rounds: Int = 0,
+  pub readonly fewest_changes: Int? = none,  // among the suggestions so far
+}
+
+pub fn Search.new() -> Search { Search {} }
+
+// The design itself is tried first, so one change can't be beaten either.
+pub fn Search.is_finished(self) -> Bool { @rounds >= max_rounds or @fewest_changes is some(0 | 1) }
+
+// Returns a suggestion if this round found one with fewer changes than any before it.
+pub fn Search.run_round(edit self, brief: Brief) -> Suggestion? {
+  claim if result is some(found) {
+    meets(found, brief)
+      and (old self).is_beaten_by(found.changed)
+      and @fewest_changes == found.changed
+  } else {
+    @fewest_changes == old @fewest_changes
+  }
+
+  var found = if @rounds == 0 { Suggestion.vet(brief, brief.design) } else { none }
+  if found is none {
+    found = Suggestion.vet(brief, @best_trial(brief).setup.weave())
+  }
+
+  if found is none and @rounds == 0 { found = Suggestion.vet(brief, plain_weave(brief.design)) }
+  @rounds += 1
+
+  best = try found
+  if not @is_beaten_by(best.changed) { return none }
+  @fewest_changes = best.changed
+  best
+}
+
+fn Search.is_beaten_by(self, changed: Int) -> Bool { changed < (@fewest_changes else return true) }
+
+fn Search.best_trial(edit self, brief: Brief) -> Trial {
+  (height, width) = (brief.design.height(), brief.design.width)
+  sweep_work = height * width + brief.loom.shafts * brief.loom.pedals * (height + width)
+  var best = @run_trial(brief), sweeps = best.sweeps
+  for _ in 1..trials_per_round {
+    if sweeps * sweep_work >= work_per_round { break }
+    trial = @run_trial(brief)
+    sweeps += trial.sweeps
+    if trial.score() < best.score() { best = trial }
+  }
+
+  best
+}
+
+fn Search.run_trial(edit self, brief: Brief) -> Trial {
+  start = rough.from_design(brief, edit @rng)
+  polish(brief, start, edit @rng)
+}
+
+// The last resort, which has no floats at all, and fits any loom with two shafts and two pedals.
+fn plain_weave(design: Grid) -> Grid {
+  Grid.filled_by(design.height(), design.width, (row, column) => (row + column) % 2 == 0)
+}
