@@ -79,3 +79,52 @@ test "a shutdown doesn't wait for an idle client" with scenarios {
     expect elapsed_ms < 1000
   })
 }
+
+// A design of three shafts and three pedals, for a loom with two of each.
+fn fit_call(id: Str) -> Text {
+  `{"id":"ID","call":"fit","grid":["###.",".#.#","#.#."],`.replace("ID", id)
+    + `"max_float":{"warp":3,"weft":3},"loom":{"shafts":2,"pedals":2}}`
+}
+
+fn fit_replies(id: Str) -> List<Text> {
+  suggestion = `{"reply":"suggestion","id":"ID","changed":1,"changes":[".#..","....","...."],`
+    + `"grid":["#.#.",".#.#","#.#."],"setup":{"shafts":2,"pedals":2,"threading":[1,2,1,2],`
+    + `"tie_up":["#.",".#"],"pedal_order":[1,2,1]}}`
+  [suggestion.replace("ID", id), done(id, "found")]
+}
+
+fn done(id: Str, outcome: Str) -> Text {
+  `{"reply":"done","id":"ID","outcome":"OUTCOME"}`.replace("ID", id).replace("OUTCOME", outcome)
+}
+
+// This needs several changes, so its search runs every round.
+fn slow_call(id: Str) -> Text { fit_call(id).replace(".#.#", "####") }
+
+test "a fit sends its suggestion, and then says that it's done" with scenarios {
+  with_server(() => expect send("designer", [fit_call("ama")]) == fit_replies("ama"))
+}
+
+test "a quick call doesn't wait for a fit" with scenarios {
+  with_server(() => {
+    replies = send("designer", [slow_call("ama"), plain_call])
+    expect replies.has(plain_reply) and replies.last() == done("ama", "found")
+  })
+}
+
+test "protection that's misspelled or the wrong size is refused" with scenarios {
+  with_server(() => {
+    expect refusal(fit_call("a").replace(`"loom"`, `"protect":["#"],"loom"`)).contains("protect")
+    expect refusal(fit_call("a").replace(`"loom"`, `"protected":["#"],"loom"`))
+      == `"protected": must have as many rows and columns as "grid"`
+    expect refusal(fit_call("a").replace(`"shafts":2`, `"shafts":0`)).contains("loom.shafts")
+  })
+}
+
+test "a cancel ends a fit, and frees its id" with scenarios {
+  with_server(() => {
+    cancel = `{"id":"a","call":"cancel"}`
+    replies = send("designer", [slow_call("a"), cancel, fit_call("a")])
+    expect replies.last_items(3) == [done("a", "canceled")] + fit_replies("a")
+    expect refusal(cancel) == "no fit with this id is running"
+  })
+}

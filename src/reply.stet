@@ -4,13 +4,18 @@ import json { Json }
 import ./floats { FloatLimits }
 import ./grid { Grid }
 import ./setup { Setup }
+import ./suggestion { Suggestion }
 
-pub type Reply = draft(Draft) | floats(Floats) | error(Error)
+pub type Reply = draft(Draft) | floats(Floats) | suggestion(Alteration) | done(Done) | error(Error)
 pub Reply is Json { tag = :member("reply") }
 
 pub data Draft { id: Text, setup: Instructions }
 pub data Floats { id: Text, warp: List<LooseThread>, weft: List<LooseThread> }
+pub data Done { id: Text, outcome: Outcome }
 pub data Error { id: Text?, message: Text }
+
+// How a `fit` call ended. `failed` means a fault in the server.
+pub type Outcome = found | none_found | canceled | failed
 
 pub fn Reply.line(self) -> Text { "{json.encode(self)}\n" }
 
@@ -54,4 +59,22 @@ pub fn Floats.of(id: Str, design: Grid, limits: FloatLimits) -> Floats {
   })
 
   Floats { id, warp, weft }
+}
+
+pub data Alteration {
+  id: Text,
+  changed: Int,
+  changes: List<Text>,
+  grid: List<Text>,
+  setup: Instructions,
+}
+
+pub fn Alteration.of(id: Str, found: Suggestion) -> Alteration {
+  Alteration {
+    id,
+    changed: found.changed,
+    changes: found.changes.picture(),
+    grid: found.grid.picture(),
+    setup: Instructions.of(found.setup),
+  }
 }

@@ -2,6 +2,8 @@
 import net
 import tasks
 import server/listener { Connection }
+import ./board { Board, Fits }
+import ./fitting
 import ./reply { Instructions, Reply }
 import ./request { Refusal }
 import ./setup { Setup }
@@ -10,6 +12,7 @@ import ./setup { Setup }
 const float_reply_memory_per_cell = 200
 
 pub const options: listener.Options = listener.Options {
+  read_timeout: 60s,  // This is set because `next_line` changes the idle timeout, its default.
   shutdown_timeout: 4s,
   files_per_connection: 0,
   memory_per_connection: 32 << 20,
@@ -17,9 +20,14 @@ pub const options: listener.Options = listener.Options {
 }
 
 pub fn handle_connection(edit connection: Connection) {
+  with Fits = Board.new() {
+    tasks.cancel_when(() => answer_calls(edit connection), () => fitting.run_jobs())
+  }
+}
+
+fn answer_calls(edit connection: Connection) {
   loop {
-    connection.mark_idle()
-    line = connection.read_line(request.max_line_size)
+    line = next_line(edit connection) catch :closed { return finish_fits(edit connection) }
 
     // This closes the connection, since the client may be speaking some other protocol.
     id = request.id_of(line)
@@ -28,22 +36,72 @@ pub fn handle_connection(edit connection: Connection) {
       Reply.error(reply.Error { id, message })
     }
 
-    connection.send(response.line())
+    if response is some(ready) {
+      send_mail(edit connection)  // so that a late cancel's error follows the call's `done`
+      connection.send(ready.line())
+    }
   }
 }
 
-fn answer(edit connection: Connection, line: [u8]) -> Reply {
+// Sends what the searches find, until the client's next line has arrived.
+fn next_line(edit connection: Connection) -> List<u8> {
+  quiet_since = Clock.monotonic()
+  loop {
+    send_mail(edit connection)
+
+    // The timeout counts from the client's last input, but waiting for a search isn't being idle.
+    waited = Clock.monotonic() - quiet_since
+    connection.idle_timeout = if Fits.is_empty() { waited + options.idle_timeout } else { forever }
+    connection.mark_idle()
+    line = connection.read_line_or(request.max_line_size, Fits.notify(), () => Fits.has_mail())
+    return line else continue
+  }
+}
+
+// A client that has closed its sending side may still be reading. If it's gone, a send fails.
+fn finish_fits(edit connection: Connection) {
+  while not Fits.is_empty() {
+    if listener.is_draining() { fail listener.EndReason.draining }
+    _ = connection.wait_for(Fits.notify(), 500ms, () => Fits.has_mail())
+    send_mail(edit connection)
+    connection.mark_idle()
+  }
+}
+
+fn send_mail(edit connection: Connection) {
+  if Fits.has_mail() { connection.send(Fits.take_mail()) }
+}
+
+// Returns none if the call is answered through the board.
+fn answer(edit connection: Connection, line: [u8]) -> Reply? {
   match request.parse(line) {
     :draft(call) => {
       setup = Setup.derive(request.read_grid("grid", call.grid))
-      :draft(reply.Draft { id: call.id, setup: Instructions.of(setup) })
+      return :draft(reply.Draft { id: call.id, setup: Instructions.of(setup) })
     }
     :floats(call) => {
       design = request.read_grid("grid", call.grid)
       connection.reserve_memory(design.height() * design.width * float_reply_memory_per_cell)
-      :floats(reply.Floats.of(call.id, design, call.max_float))
+      return :floats(reply.Floats.of(call.id, design, call.max_float))
     }
+    :fit(call) => start_fit(call)
+    :cancel(call) => cancel_fit(call.id)
   }
+
+  none
+}
+
+fn start_fit(call: request.Fit) fails Refusal {
+  match Fits.start(call.id, Frozen.of(call.read_brief())) {
+    :started => {}
+    :id_in_use => fail Refusal { message: "a fit with this id is still running" }
+    :too_many => fail Refusal { message: "a connection may run {board.max_fits} fits at once" }
+  }
+}
+
+fn cancel_fit(id: Str) fails Refusal {
+  ticket = Fits.ticket_of(id) else fail Refusal { message: "no fit with this id is running" }
+  Fits.finish(ticket, Reply.done(reply.Done { id, outcome: :canceled }).line())
 }
 
 // An error with no id is about the whole connection, which then closes.

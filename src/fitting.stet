@@ -1,0 +1,42 @@
+// Runs one connection's searches on helper threads, and posts what they find.
+import cores
+import tasks
+import ./board { Fits, Job }
+import ./reply { Outcome, Reply }
+import ./search/search { Search }
+
+// Returns once it's canceled.
+pub fn run_jobs() {
+  tasks.workers(
+    max_tasks: board.max_fits,
+    () => Fits.notify().wait_for_item(() => Fits.next_job()),
+    job => {
+      outcome = tasks.isolated(() => stream_suggestions(job)) catch tasks.StopReport(report) {
+        Log.line("a search was stopped: {report}")
+        Outcome.failed
+      }
+
+      Fits.finish(job.ticket, Reply.done(reply.Done { id: job.id, outcome }).line())
+    },
+  )
+}
+
+fn stream_suggestions(job: Job) -> Outcome {
+  var progress = Search.new()
+  while not progress.is_finished() {
+    // The searches of a client that isn't reading wait for it, so that its mail can't pile up.
+    is_sent = Fits.notify().wait_until(forever, () => not Fits.has_mail())
+    if not is_sent or not Fits.is_open(job.ticket) { return :canceled }
+
+    (next, line) = cores.compute(() => run_round(progress, job)) else return :canceled
+    if line is some(text) { Fits.post(job.ticket, text) }
+    progress = next
+  }
+
+  if progress.fewest_changes is none { :none_found } else { :found }
+}
+
+fn run_round(take progress: Search, job: Job) -> (Search, Text?) {
+  found = progress.run_round(job.brief)
+  (progress, found.map(best => Reply.suggestion(reply.Alteration.of(job.id, best)).line()))
+}
