@@ -29,3 +29,48 @@ pub fn random_setup(edit rng: Rng, height: Size, width: Size, shafts: Size, peda
     pedal_order: List.filled_by(height, _ => Size(rng.below(pedals))),
   }
 }
+
+// A brief of at most 12 cells.
+pub fn tiny_brief(seed: Int) -> Brief {
+  var rng = random.new(seed)
+  (height, width) = [(3, 4), (4, 3), (3, 3), (2, 5), (6, 1)][rng.below(5)]
+  Brief {
+    design: random_grid(edit rng, height, width, 0.5),
+    protected: random_grid(edit rng, height, width, 0.3),
+    max_float: FloatLimits { warp: rng.between(1, 4), weft: rng.between(1, 4) },
+    loom: Loom { shafts: rng.between(1, 3), pedals: rng.between(1, 3) },
+  }
+}
+
+// Tries every cloth of a tiny brief. It's written from the spec, and shares no rule with the code.
+pub fn fewest_possible(brief: Brief) -> Int? {
+  (height, width) = (brief.design.height(), brief.design.width)
+  (design, protected) = (as_bits(brief.design), as_bits(brief.protected))
+  var fewest: Int? = none
+  for changes in 0..1 << (height * width) {
+    changed = changes.to_radix(2, 1).count("1")
+    if (changes & protected) != 0 or (fewest is some(best) and best <= changed) { continue }
+    cloth = design ^ changes
+    rows = List.filled_by(height, y => List.filled_by(width, x => (cloth >> (y * width + x)) & 1))
+    columns = List.filled_by(width, x => rows.map(row => row[x]))
+    if can_weave(columns, brief.loom.shafts, brief.max_float.warp)
+        and can_weave(rows, brief.loom.pedals, brief.max_float.weft) {
+      fewest = changed
+    }
+  }
+
+  fewest
+}
+
+fn as_bits(grid: Grid) -> Int {
+  var bits = 0
+  for at, cell in grid.rows.flatten() { bits |= Int(cell) << at }
+  bits
+}
+
+fn can_weave(threads: [List<Int>], kinds: Int, max_float: Int) -> Bool {
+  Set.of(threads).size <= kinds and threads.all(thread => {
+    faces = thread.map(face => "{face}").join("")
+    not faces.contains("0".repeat(max_float + 1)) and not faces.contains("1".repeat(max_float + 1))
+  })
+}

@@ -10,11 +10,14 @@ import ./rough
 
 const max_rounds = 40
 const trials_per_round = 50
+const max_stale_trials = 100       // After these, even a worse trial takes the lead.
 const work_per_round = 30_000_000  // in cells visited
 
 pub type Search {
   rng: Rng = random.new(1),
   rounds: Int = 0,
+  leader: Trial? = none,
+  stale_trials: Int = 0,                     // since the leader last improved
   pub readonly fewest_changes: Int? = none,  // among the suggestions so far
 }
 
@@ -63,9 +66,27 @@ fn Search.best_trial(edit self, brief: Brief) -> Trial {
   best
 }
 
+// Most trials vary the leading setup, and the rest start afresh.
 fn Search.run_trial(edit self, brief: Brief) -> Trial {
-  start = rough.from_design(brief, edit @rng)
-  polish(brief, start, edit @rng)
+  start = if @leader is some(leader) and @rng.chance(0.7) {
+    rough.from_setup(brief.design, leader.setup, edit @rng)
+  } else {
+    rough.from_design(brief, edit @rng)
+  }
+
+  trial = polish(brief, start, edit @rng)
+  @stale_trials += 1
+  match @leader?.score() {
+    some(lead) if lead <= trial.score() and @stale_trials < max_stale_trials => {
+      if lead == trial.score() { @leader = trial }
+    }
+    else => {
+      @leader = trial
+      @stale_trials = 0
+    }
+  }
+
+  trial
 }
 
 // The last resort, which has no floats at all, and fits any loom with two shafts and two pedals.

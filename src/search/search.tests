@@ -1,4 +1,5 @@
-import ../samples { drawn, unprotected }
+import ../floats { FloatLimits }
+import ../samples { drawn, fewest_possible, random_grid, random_setup, tiny_brief, unprotected }
 
 fn fewest_found(brief: Brief) -> Int? {
   var search = Search.new()
@@ -17,6 +18,9 @@ test "a slip of the pen is undone" {
 test "a solid block is held down by a twill" {
   // Every four cells of a row need a change, so this is the fewest possible.
   expect fewest_found(unprotected(Grid.filled_by(8, 8, (_, _) => true), 4, 4, 3)) == 16
+
+  checks = Grid.filled_by(16, 16, (row, column) => row / 8 == column / 8)
+  expect fewest_found(unprotected(checks, 8, 8, 3)) == 64
 }
 
 test "nothing is suggested if everything is protected" {
@@ -28,4 +32,42 @@ test "odd briefs" {
   expect fewest_found(unprotected(drawn("#"), 1, 1, 1)) == 0
   expect fewest_found(unprotected(drawn("#####"), 2, 1, 1)) == 2
   expect fewest_found(unprotected(drawn("#.# .##"), 1, 1, Int.max_value())) == 2
+}
+
+// The search isn't exact, so these two use fixed seeds. They guard its quality against later edits.
+test "on tiny designs, it does as well as trying every cloth" {
+  set_time_limit(120s)
+  brief = tiny_brief(each(0..60))
+  expect fewest_found(brief) == fewest_possible(brief)
+}
+
+test "a cloth that fits is recovered from under stray marks" {
+  set_time_limit(120s)
+  var rng = random.new(each(0..4))
+  cloth = random_setup(edit rng, 24, 16, 4, 6).weave()
+  strays = random_grid(edit rng, 24, 16, 0.1)
+  motifs = random_grid(edit rng, 24, 16, 0.3)
+  brief = Brief {
+    ..unprotected(cloth.differences(strays), 4, 6, 1),
+    protected: Grid.filled_by(
+      24,
+      16,
+      (row, at) => motifs.rows[row][at] and not strays.rows[row][at],
+    ),
+    max_float: FloatLimits { warp: longest_float(cloth.transposed()), weft: longest_float(cloth) },
+  }
+
+  expect fewest_found(brief) is some(changed) and changed <= strays.marked_count()
+}
+
+fn longest_float(threads: Grid) -> Int {
+  floats.longer_than(1, threads).map(float => float.end - float.start).max() else 1
+}
+
+test "with nothing protected, two shafts and two pedals get a suggestion at once" (seed: u32) {
+  var rng = random.new(seed)
+  (height, width) = (rng.between(1, 8), rng.between(1, 8))
+  brief = unprotected(random_grid(edit rng, height, width, 0.7), 2, 2, rng.between(1, 3))
+  var search = Search.new()
+  expect search.run_round(brief) is not none
 }
