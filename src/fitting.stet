@@ -2,7 +2,8 @@
 import cores
 import tasks
 import ./board { Fits, Job }
-import ./reply { Outcome, Reply }
+import ./obstacle
+import ./reply { Done, Outcome, Reply }
 import ./search/search { Search }
 
 // Returns once it's canceled.
@@ -11,14 +12,22 @@ pub fn run_jobs() {
     max_tasks: board.max_fits,
     () => Fits.notify().wait_for_item(() => Fits.next_job()),
     job => {
-      outcome = tasks.isolated(() => stream_suggestions(job)) catch tasks.StopReport(report) {
+      done = tasks.isolated(() => run_job(job)) catch tasks.StopReport(report) {
         Log.line("a search was stopped: {report}")
-        Outcome.failed
+        Done { id: job.id, outcome: :failed }
       }
 
-      Fits.finish(job.ticket, Reply.done(reply.Done { id: job.id, outcome }).line())
+      Fits.finish(job.ticket, Reply.done(done).line())
     },
   )
+}
+
+fn run_job(job: Job) -> Done {
+  match cores.compute(() => obstacle.find(job.brief)) {
+    none => Done { id: job.id, outcome: :canceled }
+    some(some(found)) => Done { id: job.id, outcome: :impossible, reason: "{found}" }
+    some(none) => Done { id: job.id, outcome: stream_suggestions(job) }
+  }
 }
 
 fn stream_suggestions(job: Job) -> Outcome {

@@ -120,6 +120,15 @@ test "protection that's misspelled or the wrong size is refused" with scenarios 
   })
 }
 
+test "a fit says why it's impossible if it knows, and else that it found nothing" with scenarios {
+  with_server(() => {
+    expect ask(fit_call("a").replace(`"loom"`, `"protected":["####","####","####"],"loom"`))
+      == `{"reply":"done","id":"a","outcome":"impossible",`
+        + `"reason":"the protected cells need a shaft for each of columns 1, 2, 4"}`
+    expect ask(fit_call("a").replace(`"shafts":2`, `"shafts":1`)) == done("a", "none_found")
+  })
+}
+
 test "a cancel ends a fit, and frees its id" with scenarios {
   with_server(() => {
     cancel = `{"id":"a","call":"cancel"}`

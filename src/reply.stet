@@ -11,11 +11,12 @@ pub Reply is Json { tag = :member("reply") }
 
 pub data Draft { id: Text, setup: Instructions }
 pub data Floats { id: Text, warp: List<LooseThread>, weft: List<LooseThread> }
-pub data Done { id: Text, outcome: Outcome }
+pub data Done { id: Text, outcome: Outcome, reason: Text? = none }
 pub data Error { id: Text?, message: Text }
 
-// How a `fit` call ended. `failed` means a fault in the server.
-pub type Outcome = found | none_found | canceled | failed
+// How a `fit` call ended. Only `impossible` comes with a reason, and `failed` means a fault in the
+// server.
+pub type Outcome = found | none_found | impossible | canceled | failed
 
 pub fn Reply.line(self) -> Text { "{json.encode(self)}\n" }
 
