@@ -2,8 +2,8 @@
 // do.
 import json { Json }
 import ./floats { FloatLimits }
-import ./grid { Grid }
-import ./setup { Setup }
+import ./grid { Grid, depicts }
+import ./setup { Setup, weaves }
 import ./suggestion { Suggestion }
 
 pub type Reply = draft(Draft) | floats(Floats) | suggestion(Alteration) | done(Done) | error(Error)
@@ -29,7 +29,28 @@ pub data Instructions {
   pedal_order: List<Int>,
 }
 
-pub fn Instructions.of(setup: Setup) -> Instructions {
+// A weaver who follows the instructions stays within the shafts and pedals that they state, and
+// gets this cloth.
+spec fn produce(given: Instructions, cloth: Grid) -> Bool {
+  given.tie_up.size == given.pedals
+    and (every ties in given.tie_up { ties.size == given.shafts })
+    and (every shaft in given.threading { 1 <= shaft <= given.shafts })
+    and (every pedal in given.pedal_order { 1 <= pedal <= given.pedals })
+    and given.threading.size == cloth.width
+    and given.pedal_order.size == cloth.height()
+    and every row, pedal in given.pedal_order {
+      every column, shaft in given.threading {
+        cloth.rows[row][column] == (given.tie_up[pedal - 1].bytes[shaft - 1] == '#')
+      }
+    }
+}
+
+fn Instructions.of(setup: Setup) -> Instructions {
+  claim result.shafts == setup.shafts() and result.pedals == setup.pedals()
+  claim every cloth: Grid {
+    if weaves(setup, cloth) { produce(result, cloth) }
+  }
+
   Instructions {
     shafts: setup.shafts(),
     pedals: setup.pedals(),
@@ -37,6 +58,17 @@ pub fn Instructions.of(setup: Setup) -> Instructions {
     tie_up: setup.tie_up.picture(),
     pedal_order: setup.pedal_order.map(pedal => pedal + 1),
   }
+}
+
+pub fn Draft.of(id: Str, design: Grid) -> Draft {
+  claim produce(result.setup, design)
+  claim every other: Setup {
+    if weaves(other, design) {
+      result.setup.shafts <= other.shafts() and result.setup.pedals <= other.pedals()
+    }
+  }
+
+  Draft { id, setup: Instructions.of(Setup.derive(design)) }
 }
 
 // A float that's too long, which begins at this row and column.
@@ -71,6 +103,10 @@ pub data Alteration {
 }
 
 pub fn Alteration.of(id: Str, found: Suggestion) -> Alteration {
+  claim depicts(result.grid, found.grid) and produce(result.setup, found.grid)
+  claim result.setup.shafts == found.setup.shafts() and result.setup.pedals == found.setup.pedals()
+  claim depicts(result.changes, found.changes) and result.changed == found.changed
+
   Alteration {
     id,
     changed: found.changed,

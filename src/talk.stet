@@ -4,9 +4,8 @@ import tasks
 import server/listener { Connection }
 import ./board { Board, Fits }
 import ./fitting
-import ./reply { Instructions, Reply }
+import ./reply { Reply }
 import ./request { Refusal }
-import ./setup { Setup }
 
 // At worst, a design has as many loose threads as cells.
 const float_reply_memory_per_cell = 200
@@ -75,10 +74,7 @@ fn send_mail(edit connection: Connection) {
 // Returns none if the call is answered through the board.
 fn answer(edit connection: Connection, line: [u8]) -> Reply? {
   match request.parse(line) {
-    :draft(call) => {
-      setup = Setup.derive(request.read_grid("grid", call.grid))
-      return :draft(reply.Draft { id: call.id, setup: Instructions.of(setup) })
-    }
+    :draft(call) => return :draft(reply.Draft.of(call.id, request.read_grid("grid", call.grid)))
     :floats(call) => {
       design = request.read_grid("grid", call.grid)
       connection.reserve_memory(design.height() * design.width * float_reply_memory_per_cell)
