@@ -1,6 +1,7 @@
 // These tests run the real main on a simulated network and clock.
 import json
-import server/scenarios { checkpoint, send_sigterm, write_bytes }
+import tasks
+import server/scenarios { checkpoint, close, send_sigterm, wait, write_bytes }
 
 fn with_server(scenario: fn()) {
   scenarios.run(main, settings: ["--listen", "127.0.0.1:8090"], scenario)
@@ -135,5 +136,46 @@ test "a cancel ends a fit, and frees its id" with scenarios {
     replies = send("designer", [slow_call("a"), cancel, fit_call("a")])
     expect replies.last_items(3) == [done("a", "canceled")] + fit_replies("a")
     expect refusal(cancel) == "no fit with this id is running"
+  })
+}
+
+fn replies_to(id: Str, replies: [Text]) -> List<Text> {
+  replies.filter(line => line.contains("\"id\":\"{id}\""))
+}
+
+// With `only: []` there are no faults, and just the order of the server's tasks changes.
+test "fits that run at once get the replies that each gets alone" with scenarios {
+  set_time_limit(120s)
+  with_server(() => {
+    roomy_call = fit_call("kofi").replace(`"shafts":2,"pedals":2`, `"shafts":4,"pedals":4`)
+    roomy_replies = send("alone", [roomy_call])
+    expect roomy_replies[0].contains(`"changed":0`)
+
+    calls: List<Text> = [fit_call("ama"), roomy_call, plain_call]
+    clients = simulate(only: [], () => tasks.map_index(3, n => send("client {n}", calls)))
+    for replies in clients {
+      expect replies_to("ama", replies) == fit_replies("ama")
+      expect replies_to("kofi", replies) == roomy_replies
+      expect replies_to("a", replies) == [plain_reply]
+    }
+  })
+}
+
+test "a client that leaves in the middle of a fit harms nobody" with scenarios {
+  with_server(() => {
+    _ = write_bytes("hasty", "{slow_call("a")}\n", 0s)
+    close("hasty")
+    expect send("designer", [fit_call("a")]) == fit_replies("a")
+  })
+}
+
+test "a connection is closed a minute after its last fit ends" with scenarios {
+  with_server(() => {
+    expect send("designer", [fit_call("a")]) == fit_replies("a")
+    wait(55s)
+    expect send("designer", []).is_empty()
+    wait(10s)
+    expect send("designer", [])
+      == [`{"reply":"error","message":"the connection was idle for too long"}`]
   })
 }
