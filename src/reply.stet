@@ -6,7 +6,14 @@ import ./grid { Grid, depicts }
 import ./setup { Setup, weaves }
 import ./suggestion { Suggestion }
 
-pub type Reply = draft(Draft) | floats(Floats) | suggestion(Alteration) | done(Done) | error(Error)
+pub type Reply =
+  | draft(Draft)
+  | floats(Floats)
+  | suggestion(Alteration)
+  | done(Done)
+  | working
+  | error(Error)
+
 pub Reply is Json { tag = :member("reply") }
 
 pub data Draft { id: Text, setup: Instructions }

@@ -57,11 +57,17 @@ fn next_line(edit connection: Connection) -> List<u8> {
   }
 }
 
-// A client that has closed its sending side may still be reading. If it's gone, a send fails.
+// A client that has closed its sending side may still be reading. Only a send can show that it's
+// gone, so it gets `working` while there's no news, or its searches would run on for nobody.
 fn finish_fits(edit connection: Connection) {
+  if connection.buffered_size() > 0 {
+    return connection.send(last_line("the last line didn't end with a newline"))
+  }
+
   while not Fits.is_empty() {
     if listener.is_draining() { fail listener.EndReason.draining }
-    _ = connection.wait_for(Fits.notify(), 500ms, () => Fits.has_mail())
+    news = connection.wait_for(Fits.notify(), 1s, () => Fits.has_mail())
+    if news is :timed_out { connection.send(Reply.working.line()) }
     send_mail(edit connection)
     connection.mark_idle()
   }

@@ -1,9 +1,198 @@
-// Checks the built server, for what a simulation can't show: real sockets, speed and memory.
+// Checks the built server, for what a simulation can't show: real sockets, searches that take time,
+// and the largest sizes. It weaves and measures each reply itself, with none of the server's code.
 // PROGRAM is the server's path, and PORT is a free port.
 import exec
+import json { Json }
 import net
+import random
 import settings
+import streams
+import tasks
 import unix
+
+data Setup { threading: List<Int>, tie_up: List<Text>, pedal_order: List<Int> }
+data Float { length: Int }
+
+// The fields of every kind of reply.
+data Reply is Json {
+  reply: Text,
+  id: Text?,
+  outcome: Text?,
+  message: Text?,
+  setup: Setup?,
+  changed: Int?,
+  changes: List<Text> = [],
+  grid: List<Text> = [],
+  warp: List<Float> = [],
+  weft: List<Float> = [],
+}
+
+data Loom { shafts: Int, pedals: Int }
+data Limits { warp: Int, weft: Int }
+
+data Call is Json {
+  id: Text,
+  call: Text,
+  grid: List<Text>? = none,
+  protected: List<Text>? = none,
+  max_float: Limits? = none,
+  loom: Loom? = none,
+}
+
+type Client { socket: net.Conn, lines: streams.LineReader }
+
+fn Client.new(port: net.Port) -> Client {
+  Client { socket: net.connect("127.0.0.1", port), lines: streams.LineReader.new(32 << 20) }
+}
+
+fn Client.send(self, call: Call) { @socket.add("{json.encode(call)}\n".bytes) }
+
+fn Client.receive(edit self) -> Reply {
+  ensure(tasks.limit_waits(120s, () => @socket.next_line(edit @lines)), "the server hung up")
+  json.decode<Reply>(@lines.line())
+}
+
+fn ensure(holds: Bool, problem: Str) {
+  if not holds { panic("{problem}") }
+}
+
+fn draw(height: Int, width: Int, is_marked: fn(Int, Int) -> Bool) -> List<Text> {
+  List.filled_by(
+    height,
+    y => List.filled_by(width, x => if is_marked(y, x) { "#" } else { "." }).join(""),
+  )
+}
+
+fn weave(setup: Setup) -> List<Text> {
+  Setup { threading, tie_up, pedal_order } = setup
+  draw(
+    pedal_order.size,
+    threading.size,
+    (y, x) => tie_up[pedal_order[y] - 1][threading[x] - 1] == '#',
+  )
+}
+
+fn noise(height: Int, width: Int) -> List<Text> {
+  var rng = random.new(7)
+  draw(height, width, (_, _) => rng.chance(0.5))
+}
+
+fn check_largest_quick_calls(port: net.Port) {
+  var client = Client.new(port)
+  for design in [noise(4096, 64), noise(64, 4096)] {
+    client.send(Call { id: "a", call: "draft", grid: design })
+    ensure(client.receive().setup.map(setup => weave(setup)) == design, "a draft is wrong")
+  }
+
+  basket = draw(512, 512, (y, x) => (y / 2 + x / 2) % 2 == 0)
+  client.send(Call {
+    id: "a",
+    call: "floats",
+    grid: basket,
+    max_float: Limits { warp: 1, weft: 1 },
+  })
+
+  Reply { warp, weft, .. } = client.receive()
+  ensure(warp.size == 512 * 256 and weft.size == 512 * 256, "floats are missing")
+
+  client.send(Call { id: "a", call: "draft", grid: noise(513, 512) })
+  ensure(
+    client.receive().message == `"grid": may have at most 262144 cells`,
+    "a grid was too large",
+  )
+}
+
+// Fits the largest strip, of twill diamonds with protected centers, to three looms at once.
+fn check_largest_fits(port: net.Port) {
+  distance = List.filled_by(64, at => (at - 32).abs())
+  design =
+    draw(1024, 256, (y, x) => ((x + y) % 4 == 0) != (distance[y % 64] + distance[x % 64] < 24))
+  protected = draw(1024, 256, (y, x) => distance[y % 64] + distance[x % 64] < 6)
+  max_float = Limits { warp: 6, weft: 5 }
+  looms = [
+    Loom { shafts: 8, pedals: 8 },
+    Loom { shafts: 12, pedals: 16 },
+    Loom { shafts: 24, pedals: 20 },
+  ]
+  var client = Client.new(port), running = Map<Text, Call>(), fewest = Map<Text, Int>()
+  for loom in looms {
+    call = Call { id: "{loom.shafts}", call: "fit", grid: design, protected, max_float, loom }
+    client.send(call)
+    running[call.id] = call
+  }
+
+  while not running.is_empty() {
+    reply = client.receive()
+    id = reply.id else panic("a reply has no id")
+    call = running.get(id) else panic("a reply came after its call was done")
+    if reply.changed is some(changed) {
+      check_suggestion(call, reply)
+      if fewest.get(id) is some(before) { ensure(changed < before, "a suggestion is no better") }
+      fewest[id] = changed
+    } else {
+      ensure(reply.outcome == "found" and fewest.has(id), "a loom got no suggestion")
+      running.swap_remove(id)
+    }
+  }
+}
+
+fn check_suggestion(call: Call, reply: Reply) {
+  Call {
+    grid: some(design),
+    protected: some(protected),
+    max_float: some(limits),
+    loom: some(loom),
+    ..,
+  } = call else panic("that isn't a fit")
+
+  (cloth, setup) = (reply.grid, reply.setup else panic("a suggestion has no setup"))
+  (height, width) = (design.size, design[0].size)
+  ensure(cloth.size == height and cloth[0].size == width, "the grid changed its size")
+  ensure(weave(setup) == cloth, "the setup doesn't weave its grid")
+  ensure(setup.tie_up.size <= loom.pedals and setup.tie_up[0].size <= loom.shafts, "it doesn't fit")
+
+  changes = draw(height, width, (y, x) => cloth[y][x] != design[y][x])
+  ensure(reply.changes == changes and reply.changed == changes.join("").count("#"), "a miscount")
+  harmed = draw(height, width, (y, x) => changes[y][x] == '#' and protected[y][x] == '#')
+  ensure(not harmed.join("").contains("#"), "a protected cell changed")
+
+  columns = draw(width, height, (x, y) => cloth[y][x] == '#')
+  ensure(are_tight(columns, limits.warp) and are_tight(cloth, limits.weft), "a thread is loose")
+}
+
+fn are_tight(threads: [Text], limit: Int) -> Bool {
+  (over, under) = ("#".repeat(limit + 1), ".".repeat(limit + 1))
+  not threads.any(thread => thread.contains(over) or thread.contains(under))
+}
+
+// Only plain weave meets these limits, and the protected cells rule that out. The server doesn't
+// spot it, so the search runs for many seconds and sends nothing.
+fn hopeless_fit() -> Call {
+  Call {
+    id: "slow",
+    call: "fit",
+    grid: noise(4096, 64),
+    protected: draw(4096, 64, (y, x) => y == 0 and x % 2 == 0),
+    max_float: Limits { warp: 1, weft: 1 },
+    loom: Loom { shafts: 64, pedals: 64 },
+  }
+}
+
+fn check_calls_during_a_fit(port: net.Port) {
+  var client = Client.new(port)
+  client.send(hopeless_fit())
+  client.send(Call { id: "quick", call: "draft", grid: noise(8, 8) })
+  ensure(client.receive().id == "quick", "a quick call waited for a fit")
+  client.send(Call { id: "slow", call: "cancel" })
+  ensure(client.receive().outcome == "canceled", "the fit wasn't canceled")
+}
+
+fn check_unfinished_line(port: net.Port) {
+  var client = Client.new(port)
+  client.socket.add(`{"id":"a"`.bytes)
+  Net.shutdown(client.socket)
+  ensure(client.receive().message == "the last line didn't end with a newline", "a line was lost")
+}
 
 fn main() {
   program = Env.get("PROGRAM") else panic("PROGRAM isn't set")
@@ -13,17 +202,18 @@ fn main() {
     else panic("the server didn't start")
   if Exec.stream(server, :output)?.next() is none { panic("the server didn't start") }
 
-  var clients = List<net.Conn>()
-  for _ in 0..10 { clients.push(net.connect("127.0.0.1", port)) }
-  call = `{"id":"a","call":"draft","grid":["#.#",".#."]}`
-  for client in clients { client.add("{call}\n".bytes) }
-  for client in clients {
-    if not (client.next() else []).contains(`"threading":[1,2,1]`) { panic("wrong threading") }
-  }
+  check_largest_quick_calls(port)
+  check_largest_fits(port)
+  check_calls_during_a_fit(port)
+  check_unfinished_line(port)
+
+  // This client only listens, and its fit is still running at the shutdown.
+  var listener = Client.new(port)
+  listener.send(hopeless_fit())
+  Net.shutdown(listener.socket)
+  ensure(listener.receive().reply == "working", "a listening client heard nothing")
 
   // On Windows, :term is a kill.
   stopped = exec.stop(server, :term, 10s)
-  if stopped is not :exited(0) and Process.system() is not :windows {
-    panic("the server didn't stop cleanly")
-  }
+  ensure(stopped is :exited(0) or Process.system() is :windows, "the server didn't stop cleanly")
 }
