@@ -13,3 +13,14 @@
 5. A suggestion never leaves a thread loose for longer than I allow.
 6. When I ask about loose threads, I'm told of every one that's too long, and of no other.
 7. I'm never told that my design needs more shafts or pedals than it does.
+
+## Other rules
+- Every thread is on a shaft and every row has a pedal, even a thread that's never lifted or a row that lifts nothing.
+- Shafts and pedals are numbered in the order of their first use.
+- A suggestion also mends loose threads that the designer drew, even if the design fits the loom.
+- A design that already fits, with no loose thread, comes back as a suggestion with no changes.
+- With nothing protected, a loom with at least two shafts and two pedals always gets a suggestion, however many changes that takes.
+- The same `fit` always gets the same suggestions, however busy the server is.
+- A call with an unknown field is refused, so a misspelled `protected` can't leave a motif unprotected.
+- A `fit` is refused if one with its id is running on that connection, and a `cancel` if none is.
+- A client that stops reading pauses its own fits, and is disconnected after a minute.
