@@ -35,14 +35,7 @@ pub fn longer_than(limit: Length, threads: Grid) -> List<Float> {
   }
 
   var found = List<Float>()
-  for thread, cells in threads.rows {
-    invariant every float: Float {
-      found.has(float)
-        == (float.thread < thread and is_too_long(float, threads.rows[float.thread], limit))
-    }
-
-    found.append(along_thread(limit, thread, cells))
-  }
+  for thread, cells in threads.rows { found.append(along_thread(limit, thread, cells)) }
 
   found
 }

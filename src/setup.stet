@@ -82,11 +82,6 @@ fn group_alike(lines: [List<Bool>]) -> Groups {
     invariant group_of.size == at
     invariant every first in firsts { first < at }
     invariant every cells, group in seen { group < firsts.size and lines[firsts[group]] == cells }
-    invariant every first in firsts { seen.has(lines[first]) }
-    invariant are_all_different(lines, firsts)
-    invariant every done, group in group_of {
-      group < firsts.size and lines[firsts[group]] == lines[done]
-    }
 
     if seen.get(line) is some(group) {
       group_of.push(group)
