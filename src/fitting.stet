@@ -4,7 +4,7 @@ import semaphore
 import tasks
 import ./board { Fits, Job }
 import ./obstacle
-import ./reply { Done, Outcome, Reply }
+import ./reply { Done, Reply }
 import ./search/search { Search }
 
 // The helper threads serve all connections in order. A connection may queue only enough work to
@@ -53,10 +53,9 @@ fn stream_suggestions(job: Job) -> Done? {
 
 // Returns none if the call is canceled before its turn.
 fn in_turn<R: Owned>(job: Job, work: fn() -> R?) -> R? {
-  semaphore.with_permit(Turns, () => if Fits.is_open(job.ticket) {
+  semaphore.with_permit(Turns, () => {
+    if not Fits.is_open(job.ticket) { return none }
     work()
-  } else {
-    none
   }) catch tasks.CancelReason(_) {
     none
   }
