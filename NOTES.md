@@ -23,4 +23,4 @@
 - The same `fit` always gets the same suggestions, however busy the server is.
 - A call with an unknown field is refused, so a misspelled `protected` can't leave a motif unprotected.
 - A `fit` is refused if one with its id is running on that connection, and a `cancel` if none is.
-- A client that stops reading pauses its own fits, and is disconnected after a minute.
+- Once unread replies fill a connection, its fits pause, and a minute later it is closed.
