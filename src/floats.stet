@@ -26,6 +26,15 @@ pub spec fn is_too_long(float: Float, cells: [Bool], limit: Int) -> Bool {
   is_float(cells, float.start, float.end) and float.end - float.start > limit
 }
 
+// They go thread by thread, and along each thread, so none is there twice.
+pub spec fn are_in_order(found: [Float]) -> Bool {
+  every later in 0..found.size {
+    every earlier in 0..later {
+      (found[earlier].thread, found[earlier].start) < (found[later].thread, found[later].start)
+    }
+  }
+}
+
 // Returns the floats longer than `limit`, in order. Each row is a thread, so for the warp, pass the
 // design transposed.
 pub fn longer_than(limit: Length, threads: Grid) -> List<Float> {
@@ -34,8 +43,15 @@ pub fn longer_than(limit: Length, threads: Grid) -> List<Float> {
       == (float.thread < threads.height() and is_too_long(float, threads.rows[float.thread], limit))
   }
 
+  claim are_in_order(result)
+
   var found = List<Float>()
-  for thread, cells in threads.rows { found.append(along_thread(limit, thread, cells)) }
+  for thread, cells in threads.rows {
+    invariant are_in_order(found)
+    invariant every float in found { float.thread < thread }
+
+    found.append(along_thread(limit, thread, cells))
+  }
 
   found
 }
@@ -45,8 +61,13 @@ fn along_thread(limit: Length, thread: Size, cells: [Bool]) -> List<Float> {
     result.has(float) == (float.thread == thread and is_too_long(float, cells, limit))
   }
 
+  claim are_in_order(result)
+  claim every float in result { float.thread == thread }
+
   var found = List<Float>(), start = 0
   for at, cell in cells {
+    invariant are_in_order(found)
+    invariant every float in found { float.thread == thread and float.start < start }
     invariant 0 <= start <= at and (start == at or at < cells.size)
     invariant every inside in start..=at { inside == cells.size or cells[inside] == cells[start] }
     invariant start == 0 or start == cells.size or cells[start - 1] != cells[start]

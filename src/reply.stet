@@ -1,7 +1,7 @@
 // What the server sends: one JSON object on each line. Everything here counts from 1, as weavers
 // do.
 import json { Json }
-import ./floats { FloatLimits }
+import ./floats { Float, FloatLimits, is_float }
 import ./grid { Grid, depicts }
 import ./setup { Setup, weaves }
 import ./suggestion { Suggestion }
@@ -83,20 +83,76 @@ pub data LooseThread { row: Int, column: Int, length: Int, face: Face }
 
 pub type Face = front | back
 
+// A whole float down a column, which is on the front where the lengthwise thread passes over.
+spec fn is_warp_float(loose: LooseThread, design: Grid) -> Bool {
+  LooseThread { row, column, length, face } = loose
+  1 <= column <= design.width
+    and is_float(design.transposed().rows[column - 1], row - 1, row - 1 + length)
+    and (face is :front) == design.rows[row - 1][column - 1]
+}
+
+// A whole float along a row, which is on the back where the lengthwise threads pass over.
+spec fn is_weft_float(loose: LooseThread, design: Grid) -> Bool {
+  LooseThread { row, column, length, face } = loose
+  1 <= row <= design.height()
+    and is_float(design.rows[row - 1], column - 1, column - 1 + length)
+    and (face is :back) == design.rows[row - 1][column - 1]
+}
+
+spec fn has_no_repeat(threads: [LooseThread]) -> Bool {
+  every later in 0..threads.size {
+    every earlier in 0..later { threads[earlier] != threads[later] }
+  }
+}
+
+// The reply lists each float that's too long once, and no other.
+pub spec fn flags_loose_threads(reply: Floats, design: Grid, limits: FloatLimits) -> Bool {
+  has_no_repeat(reply.warp) and has_no_repeat(reply.weft) and every loose: LooseThread {
+    reply.warp.has(loose) == (is_warp_float(loose, design) and loose.length > limits.warp)
+      and reply.weft.has(loose) == (is_weft_float(loose, design) and loose.length > limits.weft)
+  }
+}
+
 pub fn Floats.of(id: Str, design: Grid, limits: FloatLimits) -> Floats {
-  warp = floats.longer_than(limits.warp, design.transposed()).map(float => LooseThread {
+  claim result.id == id and flags_loose_threads(result, design, limits)
+
+  warp_floats = floats.longer_than(limits.warp, design.transposed())
+  warp = warp_floats.map(float => LooseThread {
     row: float.start + 1,
     column: float.thread + 1,
     length: float.end - float.start,
     face: if design.rows[float.start][float.thread] { :front } else { :back },
   })
 
-  weft = floats.longer_than(limits.weft, design).map(float => LooseThread {
+  weft_floats = floats.longer_than(limits.weft, design)
+  weft = weft_floats.map(float => LooseThread {
     row: float.thread + 1,
     column: float.start + 1,
     length: float.end - float.start,
     face: if design.rows[float.thread][float.start] { :back } else { :front },
   })
+
+  prove every loose in warp { is_warp_float(loose, design) and loose.length > limits.warp }
+  prove every loose in weft { is_weft_float(loose, design) and loose.length > limits.weft }
+  prove every loose: LooseThread {
+    if is_warp_float(loose, design) and loose.length > limits.warp { warp.has(loose) }
+  } by {
+    prove warp_floats.has(Float {
+      thread: loose.column - 1,
+      start: loose.row - 1,
+      end: loose.row - 1 + loose.length,
+    })
+  }
+
+  prove every loose: LooseThread {
+    if is_weft_float(loose, design) and loose.length > limits.weft { weft.has(loose) }
+  } by {
+    prove weft_floats.has(Float {
+      thread: loose.row - 1,
+      start: loose.column - 1,
+      end: loose.column - 1 + loose.length,
+    })
+  }
 
   Floats { id, warp, weft }
 }

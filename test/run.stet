@@ -11,7 +11,7 @@ import tasks
 import unix
 
 data Setup { threading: List<Int>, tie_up: List<Text>, pedal_order: List<Int> }
-data Float { length: Int }
+data Float { row: Int, column: Int, length: Int, face: Text }
 
 // The fields of every kind of reply.
 data Reply is Json {
@@ -94,6 +94,19 @@ fn check_largest_quick_calls(port: net.Port) {
 
   Reply { warp, weft, .. } = client.receive()
   ensure(warp.size == 512 * 256 and weft.size == 512 * 256, "floats are missing")
+
+  // In a basket weave, each thread changes face at every second cell.
+  for at, float in warp {
+    (x, y) = (at / 256, at % 256 * 2)
+    face = if basket[y][x] == '#' { "front" } else { "back" }
+    ensure(float == Float { row: y + 1, column: x + 1, length: 2, face }, "a warp float is wrong")
+  }
+
+  for at, float in weft {
+    (y, x) = (at / 256, at % 256 * 2)
+    face = if basket[y][x] == '#' { "back" } else { "front" }
+    ensure(float == Float { row: y + 1, column: x + 1, length: 2, face }, "a weft float is wrong")
+  }
 
   client.send(Call { id: "a", call: "draft", grid: noise(513, 512) })
   ensure(
