@@ -3,7 +3,7 @@
 import json { Json }
 import ./floats { Float, FloatLimits, is_float }
 import ./grid { Grid, depicts }
-import ./setup { Setup, weaves }
+import ./setup { Setup, is_in_order_of_first_use, is_numbered_by_first_use, weaves }
 import ./suggestion { Suggestion }
 
 pub type Reply =
@@ -52,7 +52,12 @@ spec fn produce(given: Instructions, cloth: Grid) -> Bool {
     }
 }
 
+spec fn count_up_from_one(given: Instructions) -> Bool {
+  is_in_order_of_first_use(given.threading, 1) and is_in_order_of_first_use(given.pedal_order, 1)
+}
+
 fn Instructions.of(setup: Setup) -> Instructions {
+  claim if is_numbered_by_first_use(setup) { count_up_from_one(result) }
   claim result.shafts == setup.shafts() and result.pedals == setup.pedals()
   claim every cloth: Grid {
     if weaves(setup, cloth) { produce(result, cloth) }
@@ -68,7 +73,7 @@ fn Instructions.of(setup: Setup) -> Instructions {
 }
 
 pub fn Draft.of(id: Str, design: Grid) -> Draft {
-  claim produce(result.setup, design)
+  claim produce(result.setup, design) and count_up_from_one(result.setup)
   claim every other: Setup {
     if weaves(other, design) {
       result.setup.shafts <= other.shafts() and result.setup.pedals <= other.pedals()
@@ -169,6 +174,7 @@ pub fn Alteration.of(id: Str, found: Suggestion) -> Alteration {
   claim depicts(result.grid, found.grid) and produce(result.setup, found.grid)
   claim result.setup.shafts == found.setup.shafts() and result.setup.pedals == found.setup.pedals()
   claim depicts(result.changes, found.changes) and result.changed == found.changed
+  claim count_up_from_one(result.setup)
 
   Alteration {
     id,

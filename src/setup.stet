@@ -30,6 +30,17 @@ pub spec fn weaves(setup: Setup, grid: Grid) -> Bool {
     }
 }
 
+// The numbers start at `first`, and none is used until the one below it has been.
+pub spec fn is_in_order_of_first_use(numbers: [Int], first: Int) -> Bool {
+  every at, number in numbers {
+    number == first or (number > first and any earlier in 0..at { numbers[earlier] == number - 1 })
+  }
+}
+
+pub spec fn is_numbered_by_first_use(setup: Setup) -> Bool {
+  is_in_order_of_first_use(setup.threading, 0) and is_in_order_of_first_use(setup.pedal_order, 0)
+}
+
 pub fn Setup.weave(self) -> Grid {
   claim weaves(self, result)
 
@@ -44,6 +55,7 @@ pub fn Setup.weave(self) -> Grid {
 // numbered in the order of their first use.
 pub fn Setup.derive(design: Grid) -> Setup {
   claim weaves(result, design)
+  claim is_numbered_by_first_use(result)
   claim every other: Setup {
     if weaves(other, design) {
       result.shafts() <= other.shafts() and result.pedals() <= other.pedals()
@@ -76,11 +88,14 @@ fn group_alike(lines: [List<Bool>]) -> Groups {
   }
 
   claim are_all_different(lines, result.firsts)
+  claim is_in_order_of_first_use(result.group_of, 0)
 
   var group_of = List<Size>(), firsts = List<Size>(), seen = Map<List<Bool>, Size>()
   for at, line in lines {
     invariant group_of.size == at
     invariant every first in firsts { first < at }
+    invariant every group, first in firsts { group_of[first] == group }
+    invariant is_in_order_of_first_use(group_of, 0)
     invariant every cells, group in seen { group < firsts.size and lines[firsts[group]] == cells }
 
     if seen.get(line) is some(group) {

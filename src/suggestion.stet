@@ -3,7 +3,7 @@
 import ./brief { Brief }
 import ./floats { is_held_down }
 import ./grid { Grid }
-import ./setup { Setup, weaves }
+import ./setup { Setup, is_numbered_by_first_use, weaves }
 
 pub type Suggestion {
   pub readonly grid: Grid,
@@ -12,6 +12,7 @@ pub type Suggestion {
   pub readonly changed: Int,   // how many of those there are
 }
   claim weaves(@setup, @grid)
+  claim is_numbered_by_first_use(@setup)
 
 // Returns the cloth as a suggestion, with its smallest setup, or none if it breaks the brief.
 pub fn Suggestion.vet(brief: Brief, take cloth: Grid) -> Suggestion? {
