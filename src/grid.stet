@@ -24,6 +24,12 @@ pub fn Grid.has_shape_of(self, other: Grid) -> Bool {
   @width == other.width and @height() == other.height()
 }
 
+pub spec fn is_blank(grid: Grid) -> Bool {
+  every row in grid.rows {
+    every is_marked in row { not is_marked }
+  }
+}
+
 // Marks the cells where the two grids differ.
 pub fn Grid.differences(self, other: Grid) -> Grid {
   require @has_shape_of(other)
@@ -68,7 +74,14 @@ pub spec fn depicts(picture: [Text], grid: Grid) -> Bool {
   }
 }
 
+pub spec fn is_picture(rows: [Text]) -> Bool {
+  rows.size > 0 and rows[0].size > 0 and every row in rows {
+    row.size == rows[0].size and every cell in row.bytes { cell is '#' | '.' }
+  }
+}
+
 pub fn Grid.parse(picture: [Text]) -> Grid fails PictureError {
+  claim succeeds == is_picture(picture)
   claim if succeeds { depicts(picture, result) }
 
   if picture.is_empty() or picture[0].is_empty() { fail PictureError.empty }

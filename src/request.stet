@@ -2,7 +2,7 @@
 import json { Json }
 import ./brief { Brief, Loom }
 import ./floats { FloatLimits }
-import ./grid { Grid }
+import ./grid { Grid, depicts, is_blank, is_picture }
 
 pub const max_line_size = 1 << 20
 const max_side = 4096
@@ -42,9 +42,26 @@ pub fn parse(line: [u8]) -> Request fails Refusal {
   json.decode_strict<Request>(line) catch e { fail Refusal { message: "{e}" } }
 }
 
+// The limits are README.md's, written out again so that a slip in the constants is caught.
+pub spec fn is_valid_grid(picture: [Text]) -> Bool {
+  is_picture(picture)
+    and picture.size <= 4096
+    and picture[0].size <= 4096
+    and picture.size * picture[0].size <= 262_144
+}
+
 pub fn read_grid(field: Str, picture: [Text]) -> Grid fails Refusal {
+  claim succeeds == is_valid_grid(picture)
+  claim if succeeds { depicts(picture, result) }
+
   if picture.size > max_side or picture.any(row => row.size > max_side) {
     fail Refusal { message: "\"{field}\": may have at most {max_side} rows and {max_side} columns" }
+  }
+
+  prove if is_picture(picture) {
+    picture.sum(row => row.size) == picture.size * picture[0].size
+  } by {
+    sum_of_even_rows(picture, picture[0].size)
   }
 
   if picture.sum(row => row.size) > max_cells {
@@ -54,12 +71,34 @@ pub fn read_grid(field: Str, picture: [Text]) -> Grid fails Refusal {
   Grid.parse(picture) catch e { fail Refusal { message: "\"{field}\": {e}" } }
 }
 
-pub fn Fit.read_brief(self) -> Brief fails Refusal {
-  claim if succeeds {
-    grid.depicts(@grid, result.design) and result.max_float == @max_float and result.loom == @loom
-  }
+proof fn sum_of_even_rows(rows: [Text], width: Size) {
+  require every row in rows { row.size == width }
+  claim rows.sum(row => row.size) == rows.size * width
+}
 
-  claim if succeeds and @protected is some(picture) { grid.depicts(picture, result.protected) }
+pub spec fn is_valid_fit(call: Fit) -> Bool {
+  is_valid_grid(call.grid)
+    and if call.protected is some(picture) {
+      is_picture(picture)
+        and picture.size == call.grid.size
+        and picture[0].size == call.grid[0].size
+    }
+}
+
+// The brief is just what the call says. A call with no `protected` protects nothing.
+pub spec fn asks_for(call: Fit, brief: Brief) -> Bool {
+  depicts(call.grid, brief.design)
+    and brief.max_float == call.max_float
+    and brief.loom == call.loom
+    and match call.protected {
+      some(picture) => depicts(picture, brief.protected)
+      none => is_blank(brief.protected)
+    }
+}
+
+pub fn Fit.read_brief(self) -> Brief fails Refusal {
+  claim succeeds == is_valid_fit(self)
+  claim if succeeds { asks_for(self, result) }
 
   design = read_grid("grid", @grid)
   protected = match @protected {
