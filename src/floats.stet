@@ -1,6 +1,6 @@
 // A float is a stretch where a thread stays on one face of the cloth. A long one lies loose, and
 // snags.
-import ./grid { Grid }
+import ./grid { Grid, columns_of }
 
 // The most cells that a float may cross.
 pub type Length = Int where it >= 1
@@ -96,7 +96,7 @@ pub spec fn is_held_down(cells: [Bool], limit: Int) -> Bool {
 
 pub fn FloatLimits.allow(self, cloth: Grid) -> Bool {
   claim result
-    == ((every thread in cloth.transposed().rows { is_held_down(thread, @warp) })
+    == ((every thread in columns_of(cloth) { is_held_down(thread, @warp) })
       and (every thread in cloth.rows { is_held_down(thread, @weft) }))
 
   are_held_down(cloth.transposed(), @warp) and are_held_down(cloth, @weft)

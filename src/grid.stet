@@ -11,7 +11,18 @@ pub inline fn Grid.filled_by(height: Size, width: Size, is_marked: fn(Int, Int) 
   Grid { width, rows }
 }
 
+// Each column's cells, from the top.
+pub spec fn columns_of(grid: Grid) -> [List<Bool>] {
+  claim result.size == grid.width
+  claim every column, cells in result {
+    cells.size == grid.height() and every row, cell in cells { cell == grid.rows[row][column] }
+  }
+
+  range_list(0, grid.width).map(column => grid.rows.map(cells => cells[column]))
+}
+
 pub fn Grid.transposed(self) -> Grid {
+  claim result.rows == columns_of(self)
   claim result.width == @height() and result.height() == @width
   claim every row in 0..@height() {
     every column in 0..@width { result.rows[column][row] == @rows[row][column] }

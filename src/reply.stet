@@ -2,7 +2,7 @@
 // do.
 import json { Json }
 import ./floats { Float, FloatLimits, is_float }
-import ./grid { Grid, depicts }
+import ./grid { Grid, columns_of, depicts }
 import ./setup { Setup, is_in_order_of_first_use, is_numbered_by_first_use, weaves }
 import ./suggestion { Suggestion }
 
@@ -92,7 +92,7 @@ pub type Face = front | back
 spec fn is_warp_float(loose: LooseThread, design: Grid) -> Bool {
   LooseThread { row, column, length, face } = loose
   1 <= column <= design.width
-    and is_float(design.transposed().rows[column - 1], row - 1, row - 1 + length)
+    and is_float(columns_of(design)[column - 1], row - 1, row - 1 + length)
     and (face is :front) == design.rows[row - 1][column - 1]
 }
 

@@ -2,7 +2,7 @@
 // search may propose anything at all.
 import ./brief { Brief }
 import ./floats { is_held_down }
-import ./grid { Grid }
+import ./grid { Grid, columns_of }
 import ./setup { Setup, is_numbered_by_first_use, weaves }
 
 pub type Suggestion {
@@ -69,6 +69,6 @@ spec fn counts_every_change(design: Grid, suggestion: Suggestion) -> Bool {
 }
 
 spec fn has_no_loose_thread(brief: Brief, cloth: Grid) -> Bool {
-  (every thread in cloth.transposed().rows { is_held_down(thread, brief.max_float.warp) })
+  (every thread in columns_of(cloth) { is_held_down(thread, brief.max_float.warp) })
     and (every thread in cloth.rows { is_held_down(thread, brief.max_float.weft) })
 }
