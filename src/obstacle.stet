@@ -1,7 +1,10 @@
 // Spots briefs that no cloth can meet, so that the designer learns at once what to give up. It
 // doesn't spot them all.
 import ./brief { Brief }
-import ./grid { Grid }
+import ./floats { Length, is_held_down, stays_on_one_face }
+import ./grid { Grid, columns_of }
+import ./setup { Setup }
+import ./suggestion { is_impossible, solves }
 
 // Rows and columns count from 0 here, and from 1 in the message.
 pub type Obstacle =
@@ -24,7 +27,52 @@ pub Obstacle is Shown {
 
 fn listed(positions: [Size]) -> Text { positions.map(at => "{at + 1}").join(", ") }
 
+// The rows or columns that the obstacle names really are as its message says.
+pub spec fn is_true_of(obstacle: Obstacle, brief: Brief) -> Bool {
+  Brief { design, protected, max_float, loom } = brief
+  match obstacle {
+    :loose_column(column) => column < design.width
+      and protects_long_float(
+        columns_of(design)[column],
+        columns_of(protected)[column],
+        max_float.warp,
+      )
+    :loose_row(row) => row < design.height()
+      and protects_long_float(design.rows[row], protected.rows[row], max_float.weft)
+    :too_few_shafts(columns) => columns.size > loom.shafts
+      and must_all_differ(columns_of(design), columns_of(protected), columns)
+    :too_few_pedals(rows) =>
+      rows.size > loom.pedals and must_all_differ(design.rows, protected.rows, rows)
+  }
+}
+
+// The thread has a stretch of more than `limit` protected cells, all on one face.
+spec fn protects_long_float(cells: [Bool], protected: [Bool], limit: Int) -> Bool {
+  any start in 0..cells.size {
+    stays_on_one_face(cells, start, start + limit + 1)
+      and every at in start..=start + limit { protected.get(at) == true }
+  }
+}
+
+// Each two of the chosen threads differ at a place where both are protected.
+spec fn must_all_differ(threads: [List<Bool>], protected: [List<Bool>], chosen: [Size]) -> Bool {
+  (every thread in chosen { thread < threads.size and thread < protected.size })
+    and every i, a in chosen {
+      every j, b in chosen {
+        i == j or any at in 0..threads[a].size {
+          protected[a].get(at) == true
+            and protected[b].get(at) == true
+            and threads[b].get(at) == not threads[a][at]
+        }
+      }
+    }
+}
+
 pub fn find(brief: Brief) -> Obstacle? {
+  claim if result is some(obstacle) { is_true_of(obstacle, brief) and is_impossible(brief) } by {
+    if result is some(obstacle) { makes_impossible(obstacle, brief) }
+  }
+
   rows = threads_of(brief.design, brief.protected)
   columns = threads_of(brief.design.transposed(), brief.protected.transposed())
   if columns.find_where(thread => is_loose(thread, brief.max_float.warp)) is some(column) {
@@ -54,17 +102,55 @@ table cell_of(is_protected: Bool, is_over: Bool) -> Cell {
   true  | false => :under
 }
 
-fn is_loose(thread: [Cell], limit: Int) -> Bool {
-  thread.chunks_by(cell => cell).any(run => run.size > limit and run[0] != :free)
+// The cells `start..end` are all protected, and on one face.
+spec fn is_fixed_run(thread: [Cell], start: Int, end: Int) -> Bool {
+  0 <= start < end <= thread.size
+    and thread[start] != :free
+    and every at in start..end { thread[at] == thread[start] }
+}
+
+fn is_loose(thread: [Cell], limit: Length) -> Bool {
+  claim if result {
+    any start in 0..thread.size { is_fixed_run(thread, start, start + limit + 1) }
+  }
+
+  var start = 0
+  for at, cell in thread {
+    invariant 0 <= start <= at and every inside in start..at { thread[inside] == thread[start] }
+
+    if cell != thread[start] { start = at }
+    if cell != :free and at - start >= limit {
+      prove is_fixed_run(thread, start, start + limit + 1)
+      return true
+    }
+  }
+
+  false
+}
+
+spec fn all_clash(threads: [List<Cell>], chosen: [Size]) -> Bool {
+  (every thread in chosen { thread < threads.size }) and every i in 0..chosen.size {
+    every j in 0..chosen.size {
+      i == j or are_opposed(threads[chosen[i]], threads[chosen[j]])
+    }
+  }
+}
+
+spec fn are_opposed(a: [Cell], b: [Cell]) -> Bool {
+  any at in 0..min(a.size, b.size) { a[at] != :free and b[at] != :free and a[at] != b[at] }
 }
 
 // Greedily looks for `count` threads that all clash with each other.
 fn find_clashing(threads: [List<Cell>], count: Int) -> List<Size>? {
+  claim if result is some(chosen) { chosen.size == count and all_clash(threads, chosen) }
+
   // A thread with few protected cells clashes with few others, so those go last.
   free_cells = threads.map(thread => thread.count(cell => cell == :free))
   order = List.filled_by(threads.size, at => Size(at)).sorted_by(at => free_cells[at])
   var found = List<Size>()
   for at in order {
+    invariant all_clash(threads, found)
+
     if found.all(other => clash(threads[at], threads[other])) { found.push(at) }
     if found.size == count { return found.sorted() }
   }
@@ -74,9 +160,65 @@ fn find_clashing(threads: [List<Cell>], count: Int) -> List<Size>? {
 
 // Says whether two threads have to differ, whatever is done with their free cells.
 fn clash(a: [Cell], b: [Cell]) -> Bool {
+  claim if result { are_opposed(a, b) }
+
   for at, cell in a {
     if (cell, b[at]) is (:over, :under) | (:under, :over) { return true }
   }
 
   false
+}
+
+// A designer is never told to give up a motif that some setup of the loom could have kept.
+proof fn makes_impossible(obstacle: Obstacle, brief: Brief) {
+  require is_true_of(obstacle, brief)
+  claim is_impossible(brief)
+
+  prove every setup: Setup {
+    every cloth: Grid { not solves(brief, setup, cloth) }
+  } by {
+    rules_out(obstacle, brief, setup, cloth)
+  }
+}
+
+proof fn rules_out(obstacle: Obstacle, brief: Brief, setup: Setup, cloth: Grid) {
+  require is_true_of(obstacle, brief)
+  claim not solves(brief, setup, cloth)
+
+  if solves(brief, setup, cloth) {
+    Brief { design, protected, max_float, .. } = brief
+    match obstacle {
+      :loose_column(column) => stays_loose(
+        columns_of(design)[column],
+        columns_of(protected)[column],
+        columns_of(cloth)[column],
+        max_float.warp,
+      )
+      :loose_row(row) =>
+        stays_loose(design.rows[row], protected.rows[row], cloth.rows[row], max_float.weft)
+      :too_few_shafts(columns) =>
+        pigeonhole_in_range(columns, column => setup.threading[column], 0, setup.shafts())
+      :too_few_pedals(rows) =>
+        pigeonhole_in_range(rows, row => setup.pedal_order[row], 0, setup.pedals())
+    }
+  }
+}
+
+proof fn stays_loose(drawn: [Bool], protected: [Bool], woven: [Bool], limit: Length) {
+  require protects_long_float(drawn, protected, limit)
+  require drawn.size == woven.size, protected.size == woven.size
+  require every at in 0..woven.size {
+    if protected[at] { woven[at] == drawn[at] }
+  }
+
+  claim not is_held_down(woven, limit)
+
+  prove every start in 0..drawn.size {
+    if stays_on_one_face(drawn, start, start + limit + 1)
+        and (every at in start..=start + limit { protected.get(at) == true }) {
+      not is_held_down(woven, limit)
+    }
+  } by {
+    prove stays_on_one_face(woven, start, start + limit + 1)
+  }
 }

@@ -1,4 +1,7 @@
-import ./samples { drawn, fewest_possible, tiny_brief, unprotected }
+import random
+import ./brief { Loom }
+import ./floats { FloatLimits }
+import ./samples { drawn, fewest_possible, random_grid, tiny_brief, unprotected }
 
 fn reason(brief: Brief, protected: Str) -> Text? {
   find(Brief { ..brief, protected: drawn(protected) }).map(found => "{found}")
@@ -26,4 +29,57 @@ test "a brief that some cloth meets is never called impossible" (seed: u32, is_d
   dense = Brief { ..sparse, protected: sparse.protected.differences(everything) }
   brief = if is_dense { dense } else { sparse }
   if find(brief) is not none { expect fewest_possible(brief) is none }
+}
+
+// Each row as a text, with '?' for a cell that may change.
+fn fixed_cells(design: Grid, protected: Grid) -> List<Text> {
+  List.filled_by(design.height(), row => {
+    cells = List.filled_by(design.width, at => {
+      if not protected.rows[row][at] { "?" } else if design.rows[row][at] { "#" } else { "." }
+    })
+
+    cells.join("")
+  })
+}
+
+fn has_long_float(thread: Str, limit: Int) -> Bool {
+  thread.contains("#".repeat(limit + 1)) or thread.contains(".".repeat(limit + 1))
+}
+
+fn differ(a: Str, b: Str) -> Bool {
+  List.filled_by(a.size, at => [a[at], b[at]]).any(pair => pair.has('#') and pair.has('.'))
+}
+
+// The claims stop at the Obstacle, so this reads its words as a designer would.
+test "a reason's words name threads that clash, and no protected float is missed" {
+  var rng = random.new(each(0..300))
+  (height, width, density) = (rng.between(1, 14), rng.between(1, 14), rng.float())
+  brief = Brief {
+    design: random_grid(edit rng, height, width, 0.5),
+    protected: random_grid(edit rng, height, width, density),
+    max_float: FloatLimits { warp: rng.between(2, 9), weft: rng.between(2, 9) },
+    loom: Loom { shafts: rng.between(1, 10), pedals: rng.between(1, 10) },
+  }
+
+  rows = fixed_cells(brief.design, brief.protected)
+  columns = fixed_cells(brief.design.transposed(), brief.protected.transposed())
+  said = find(brief).map(found => "{found}") else ""
+  expect said.contains("loose")
+    == (columns.any(thread => has_long_float(thread, brief.max_float.warp))
+      or rows.any(thread => has_long_float(thread, brief.max_float.weft)))
+  if said.is_empty() { return }
+
+  (threads, limit, parts) = if said.contains("column") {
+    (columns, brief.max_float.warp, brief.loom.shafts)
+  } else {
+    (rows, brief.max_float.weft, brief.loom.pedals)
+  }
+
+  named = said.replace(",", "").words().filter_map(word => word.to_int()).map(n => threads[n - 1])
+  if said.contains("loose") {
+    expect named is [thread] and has_long_float(thread, limit)
+  } else {
+    expect said.contains("shaft") == said.contains("column") and named.size > parts
+    expect named.all(a => named.count(b => differ(a, b)) == named.size - 1)
+  }
 }

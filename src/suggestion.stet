@@ -42,6 +42,20 @@ pub spec fn meets(suggestion: Suggestion, brief: Brief) -> Bool {
     and has_no_loose_thread(brief, suggestion.grid)
 }
 
+// No setup for this loom weaves a cloth that keeps the motifs and has no loose thread.
+pub spec fn is_impossible(brief: Brief) -> Bool {
+  every setup: Setup {
+    every cloth: Grid { not solves(brief, setup, cloth) }
+  }
+}
+
+pub spec fn solves(brief: Brief, setup: Setup, cloth: Grid) -> Bool {
+  weaves(setup, cloth)
+    and fits_loom(brief, setup)
+    and keeps_motifs(brief, cloth)
+    and has_no_loose_thread(brief, cloth)
+}
+
 spec fn fits_loom(brief: Brief, setup: Setup) -> Bool {
   setup.shafts() <= brief.loom.shafts and setup.pedals() <= brief.loom.pedals
 }
