@@ -3,9 +3,10 @@ import cores
 import semaphore
 import tasks
 import ./board { Fits, Job }
-import ./obstacle
-import ./reply { Done, Reply }
+import ./obstacle { Obstacle }
+import ./reply { Alteration, Done, Reply, honors, says }
 import ./search/search { Search }
+import ./suggestion { is_impossible }
 
 // The helper threads serve all connections in order. A connection may queue only enough work to
 // keep them busy, so that one with many fits doesn't crowd out the others.
@@ -17,12 +18,29 @@ pub fn run_jobs() {
     tasks.workers(
       max_tasks: 2 * board.max_fits,  // Canceled searches may still be ending.
       () => Fits.notify().wait_for_item(() => Fits.next_job()),
-      job => Fits.finish(job.ticket, Reply.done(run_job(job)).line()),
+      job => finish_job(job),
     )
   }
 }
 
+// The ending has the job's id, and it's only `impossible` if that's so.
+spec fn is_true_ending(done: Done, job: Job) -> Bool {
+  done.id == job.id and if done.outcome is :impossible { is_impossible(job.brief) }
+}
+
+fn finish_job(job: Job) {
+  claim Fits.finish(ticket: job.ticket) called
+  claim before Fits.finish(ticket, line) {
+    ticket == job.ticket
+      and any done: Done { says(line, :done(done)) and is_true_ending(done, job) }
+  }
+
+  Fits.finish(job.ticket, Reply.done(run_job(job)).line())
+}
+
 fn run_job(job: Job) -> Done {
+  claim is_true_ending(result, job)
+
   done = tasks.isolated(() => stream_suggestions(job)) catch tasks.StopReport(report) {
     Log.line("a search was stopped: {report}")
     return Done { id: job.id, outcome: :failed }
@@ -33,6 +51,18 @@ fn run_job(job: Job) -> Done {
 
 // Returns none if the call is canceled.
 fn stream_suggestions(job: Job) -> Done? {
+  claim before Fits.post(ticket, line) {
+    ticket == job.ticket and any changed: Int { suggests(line, job, changed) }
+  }
+
+  claim if result is some(done) { is_true_ending(done, job) }
+  claim if result is some(done) { (done.outcome is :found) == (Fits.post called) }
+  claim if result is some(done) and done.outcome is :impossible {
+    any found: Obstacle {
+      obstacle.is_true_of(found, job.brief) and done.reason == "{found}"
+    }
+  }
+
   blocker = try in_turn(job, () => cores.compute(() => obstacle.find(job.brief)))
   if blocker is some(found) {
     return Done { id: job.id, outcome: :impossible, reason: "{found}" }
@@ -40,6 +70,8 @@ fn stream_suggestions(job: Job) -> Done? {
 
   var progress = Search.new()
   while not progress.is_finished() {
+    invariant (progress.fewest_changes is not none) == (Fits.post called)
+
     // The searches of a client that isn't reading wait for it, so that its mail can't pile up.
     if not Fits.notify().wait_until(forever, () => not Fits.has_mail()) { return none }
 
@@ -61,7 +93,25 @@ fn in_turn<R: Owned>(job: Job, work: fn() -> R?) -> R? {
   }
 }
 
+// The line is a suggestion with the job's id, which meets the job's brief with this many changes.
+spec fn suggests(line: [u8], job: Job, changed: Int) -> Bool {
+  any offer: Alteration {
+    says(line, :suggestion(offer))
+      and offer.id == job.id
+      and honors(offer, job.brief)
+      and offer.changed == changed
+  }
+}
+
 fn run_round(take progress: Search, job: Job) -> (Search, Text?) {
+  claim if result.1 is some(line) {
+    result.0.fewest_changes is some(changed)
+      and suggests(line, job, changed)
+      and if (old progress).fewest_changes is some(before) { changed < before }
+  } else {
+    result.0.fewest_changes == (old progress).fewest_changes
+  }
+
   found = progress.run_round(job.brief)
-  (progress, found.map(best => Reply.suggestion(reply.Alteration.of(job.id, best)).line()))
+  (progress, found.map(best => Reply.suggestion(Alteration.of(job.id, best)).line()))
 }

@@ -1,10 +1,11 @@
 // What the server sends: one JSON object on each line. Everything here counts from 1, as weavers
 // do.
 import json { Json }
+import ./brief { Brief }
 import ./floats { Float, FloatLimits, is_float }
 import ./grid { Grid, columns_of, depicts }
 import ./setup { Setup, is_in_order_of_first_use, is_numbered_by_first_use, weaves }
-import ./suggestion { Suggestion }
+import ./suggestion { Suggestion, meets }
 
 pub type Reply =
   | draft(Draft)
@@ -25,7 +26,16 @@ pub data Error { id: Text?, message: Text }
 // server.
 pub type Outcome = found | none_found | impossible | canceled | failed
 
-pub fn Reply.line(self) -> Text { "{json.encode(self)}\n" }
+pub fn Reply.line(self) -> Text {
+  claim says(result, self)
+
+  "{json.encode(self)}\n"
+}
+
+// The text is one whole line, which any reader of JSON takes for this reply.
+pub spec fn says(line: [u8], reply: Reply) -> Bool {
+  line.size > 0 and line[line.size - 1] == '\n' and json.spells(line[..line.size - 1], reply)
+}
 
 // A setup as a weaver reads it.
 pub data Instructions {
@@ -170,7 +180,38 @@ pub data Alteration {
   setup: Instructions,
 }
 
+// What a weaver reads in the reply meets the brief.
+pub spec fn honors(offer: Alteration, brief: Brief) -> Bool {
+  any cloth: Grid {
+    depicts(offer.grid, cloth)
+      and produce(offer.setup, cloth)
+      and count_up_from_one(offer.setup)
+      and offer.setup.shafts <= brief.loom.shafts
+      and offer.setup.pedals <= brief.loom.pedals
+      and suggestion.keeps_motifs(brief, cloth)
+      and suggestion.has_no_loose_thread(brief, cloth)
+      and marks_every_change(offer, brief.design, cloth)
+  }
+}
+
+spec fn marks_every_change(offer: Alteration, design: Grid, cloth: Grid) -> Bool {
+  cloth.has_shape_of(design)
+    and offer.changed == offer.changes.sum(row => row.bytes.count(cell => cell == '#'))
+    and offer.changes.size == design.height()
+    and every row, marks in offer.changes {
+      marks.size == design.width and every column in 0..design.width {
+        marks.bytes[column]
+          == if cloth.rows[row][column] != design.rows[row][column] { '#' } else { '.' }
+      }
+    }
+}
+
 pub fn Alteration.of(id: Str, found: Suggestion) -> Alteration {
+  claim result.id == id
+  claim every brief: Brief {
+    if meets(found, brief) { honors(result, brief) }
+  }
+
   claim depicts(result.grid, found.grid) and produce(result.setup, found.grid)
   claim result.setup.shafts == found.setup.shafts() and result.setup.pedals == found.setup.pedals()
   claim depicts(result.changes, found.changes) and result.changed == found.changed

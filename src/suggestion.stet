@@ -60,7 +60,7 @@ spec fn fits_loom(brief: Brief, setup: Setup) -> Bool {
   setup.shafts() <= brief.loom.shafts and setup.pedals() <= brief.loom.pedals
 }
 
-spec fn keeps_motifs(brief: Brief, cloth: Grid) -> Bool {
+pub spec fn keeps_motifs(brief: Brief, cloth: Grid) -> Bool {
   cloth.has_shape_of(brief.design) and every row in 0..cloth.height() {
     every column in 0..cloth.width {
       if brief.protected.rows[row][column] {
@@ -82,7 +82,7 @@ spec fn counts_every_change(design: Grid, suggestion: Suggestion) -> Bool {
     }
 }
 
-spec fn has_no_loose_thread(brief: Brief, cloth: Grid) -> Bool {
+pub spec fn has_no_loose_thread(brief: Brief, cloth: Grid) -> Bool {
   (every thread in columns_of(cloth) { is_held_down(thread, brief.max_float.warp) })
     and (every thread in cloth.rows { is_held_down(thread, brief.max_float.weft) })
 }
