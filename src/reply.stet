@@ -82,13 +82,17 @@ fn Instructions.of(setup: Setup) -> Instructions {
   }
 }
 
-pub fn Draft.of(id: Str, design: Grid) -> Draft {
-  claim produce(result.setup, design) and count_up_from_one(result.setup)
-  claim every other: Setup {
+// The instructions produce the design, and no setup does so with fewer shafts or pedals.
+pub spec fn is_smallest_draft(given: Instructions, design: Grid) -> Bool {
+  produce(given, design) and count_up_from_one(given) and every other: Setup {
     if weaves(other, design) {
-      result.setup.shafts <= other.shafts() and result.setup.pedals <= other.pedals()
+      given.shafts <= other.shafts() and given.pedals <= other.pedals()
     }
   }
+}
+
+pub fn Draft.of(id: Str, design: Grid) -> Draft {
+  claim result.id == id and is_smallest_draft(result.setup, design)
 
   Draft { id, setup: Instructions.of(Setup.derive(design)) }
 }

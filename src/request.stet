@@ -37,8 +37,18 @@ pub fn id_of(line: [u8]) -> CallId? {
   CallId.of(try message.at("id").as_text())
 }
 
+// The line is JSON for this call and has no other field, though it may have a byte-order mark.
+pub spec fn makes_call(line: [u8], call: Request) -> Bool {
+  is_utf8(json.unmarked(line)) and json.means_strictly(json.unmarked(line), call)
+}
+
 // Unknown fields are refused, or a misspelled "protected" would protect nothing.
 pub fn parse(line: [u8]) -> Request fails Refusal {
+  claim if succeeds { makes_call(line, result) }
+  claim every call: Request {
+    if makes_call(line, call) { succeeds and result == call }
+  }
+
   json.decode_strict<Request>(line) catch e { fail Refusal { message: "{e}" } }
 }
 

@@ -4,8 +4,9 @@ import tasks
 import server/listener { Connection }
 import ./board { Board, Fits }
 import ./fitting
+import ./grid { Grid, depicts }
 import ./reply { Reply }
-import ./request { Refusal }
+import ./request { Refusal, Request, makes_call }
 
 // At worst, a design has as many loose threads as cells.
 const float_reply_memory_per_cell = 200
@@ -77,8 +78,43 @@ fn send_mail(edit connection: Connection) {
   if Fits.has_mail() { connection.send(Fits.take_mail()) }
 }
 
+// A quick call's reply has its id, and is right for the grid and the limits that it gave.
+spec fn answers(response: Reply?, asked: Request) -> Bool {
+  match asked {
+    :draft(call) => response is some(:draft(sent)) and sent.id == call.id and any design: Grid {
+      depicts(call.grid, design) and reply.is_smallest_draft(sent.setup, design)
+    }
+    :floats(call) => response is some(:floats(sent)) and sent.id == call.id and any design: Grid {
+      depicts(call.grid, design) and reply.flags_loose_threads(sent, design, call.max_float)
+    }
+    :fit(_) | :cancel(_) => response is none
+  }
+}
+
 // Returns none if the call is answered through the board.
 fn answer(edit connection: Connection, line: [u8]) -> Reply? {
+  claim every asked: Request {
+    if succeeds and makes_call(line, asked) { answers(result, asked) }
+  }
+
+  // A quick call with a valid grid is never refused.
+  claim every asked: Request {
+    if makes_call(line, asked) {
+      match asked {
+        :draft(call) => if request.is_valid_grid(call.grid) { succeeds }
+        :floats(call) => if request.is_valid_grid(call.grid) { never fails Refusal }
+        :fit(call) => if request.is_valid_fit(call) { Fits.start called }
+        :cancel(_) => true
+      }
+    }
+  }
+
+  claim before Fits.start(id, brief) {
+    any call: request.Fit {
+      makes_call(line, Request.fit(call)) and id == call.id and request.asks_for(call, brief)
+    }
+  }
+
   match request.parse(line) {
     :draft(call) => return :draft(reply.Draft.of(call.id, request.read_grid("grid", call.grid)))
     :floats(call) => {
