@@ -143,6 +143,22 @@ fn replies_to(id: Str, replies: [Text]) -> List<Text> {
   replies.filter(line => line.contains("\"id\":\"{id}\""))
 }
 
+test "a fit is refused if its id is running, or if 16 are" with scenarios {
+  set_time_limit(120s)
+  with_server(() => {
+    replies = send("designer", List.filled_by(17, n => slow_call("{n}")) + [slow_call("3")])
+    expect replies.filter(line => line.contains(`"reply":"error"`)) == [
+      `{"reply":"error","id":"16","message":"a connection may run 16 fits at once"}`,
+      `{"reply":"error","id":"3","message":"a fit with this id is still running"}`,
+    ]
+    for n in 0..16 {
+      expect replies.count(line => line == done("{n}", "found")) == 1
+    }
+
+    expect send("designer", [fit_call("16")]) == fit_replies("16")
+  })
+}
+
 // With `only: []` there are no faults, and just the order of the server's tasks changes.
 test "fits that run at once get the replies that each gets alone" with scenarios {
   set_time_limit(120s)
