@@ -5,7 +5,7 @@ import tasks
 import ./board { Fits, Job }
 import ./obstacle { Obstacle }
 import ./reply { Alteration, Done, Reply, honors, says }
-import ./search/search { Search }
+import ./search/search { Search, allows_plain_weave }
 import ./suggestion { is_impossible }
 
 // The helper threads serve all connections in order. A connection may queue only enough work to
@@ -57,6 +57,7 @@ fn stream_suggestions(job: Job) -> Done? {
 
   claim if result is some(done) { is_true_ending(done, job) }
   claim if result is some(done) { (done.outcome is :found) == (Fits.post called) }
+  claim if result is some(done) and allows_plain_weave(job.brief) { done.outcome is :found }
   claim if result is some(done) and done.outcome is :impossible {
     any found: Obstacle {
       obstacle.is_true_of(found, job.brief) and done.reason == "{found}"
@@ -71,6 +72,9 @@ fn stream_suggestions(job: Job) -> Done? {
   var progress = Search.new()
   while not progress.is_finished() {
     invariant (progress.fewest_changes is not none) == (Fits.post called)
+    invariant if allows_plain_weave(job.brief) {
+      progress.is_new() or progress.fewest_changes is not none
+    }
 
     // The searches of a client that isn't reading wait for it, so that its mail can't pile up.
     if not Fits.notify().wait_until(forever, () => not Fits.has_mail()) { return none }

@@ -2,7 +2,7 @@
 // doesn't spot them all.
 import ./brief { Brief }
 import ./floats { Length, is_held_down, stays_on_one_face }
-import ./grid { Grid, columns_of }
+import ./grid { Grid, columns_of, is_blank }
 import ./setup { Setup }
 import ./suggestion { is_impossible, solves }
 
@@ -72,6 +72,8 @@ pub fn find(brief: Brief) -> Obstacle? {
   claim if result is some(obstacle) { is_true_of(obstacle, brief) and is_impossible(brief) } by {
     if result is some(obstacle) { makes_impossible(obstacle, brief) }
   }
+
+  claim if is_blank(brief.protected) { result is none }
 
   rows = threads_of(brief.design, brief.protected)
   columns = threads_of(brief.design.transposed(), brief.protected.transposed())

@@ -18,10 +18,7 @@ pub type Suggestion {
 pub fn Suggestion.vet(brief: Brief, take cloth: Grid) -> Suggestion? {
   require cloth.has_shape_of(brief.design)
 
-  claim (result is not none)
-    == (fits_loom(brief, Setup.derive(cloth))
-      and keeps_motifs(brief, cloth)
-      and has_no_loose_thread(brief, cloth))
+  claim (result is not none) == any setup: Setup { solves(brief, setup, cloth) }
   claim if result is some(suggestion) { suggestion.grid == cloth and meets(suggestion, brief) }
 
   setup = Setup.derive(cloth)

@@ -3,8 +3,10 @@
 // been found so far, or stop. It counts work and not time, so a brief always gets the same answers.
 import random { Rng }
 import ../brief { Brief }
-import ../grid { Grid }
-import ../suggestion { Suggestion, meets }
+import ../floats { is_held_down }
+import ../grid { Grid, columns_of, is_blank }
+import ../setup { Setup, weaves }
+import ../suggestion { Suggestion, meets, solves }
 import ./polish { Trial, polish }
 import ./rough
 
@@ -20,11 +22,19 @@ pub type Search {
   stale_trials: Int = 0,                     // since the leader last improved
   pub readonly fewest_changes: Int? = none,  // among the suggestions so far
 }
+  claim @rounds >= 0 and if @rounds == 0 { @fewest_changes is none }
 
 pub fn Search.new() -> Search { Search {} }
 
+pub spec fn Search.is_new(self) -> Bool { @rounds == 0 }
+
 // The design itself is tried first, so one change can't be beaten either.
 pub fn Search.is_finished(self) -> Bool { @rounds >= max_rounds or @fewest_changes is some(0 | 1) }
+
+// Such a brief always gets a suggestion.
+pub spec fn allows_plain_weave(brief: Brief) -> Bool {
+  is_blank(brief.protected) and brief.loom.shafts >= 2 and brief.loom.pedals >= 2
+}
 
 // Returns a suggestion if this round found one with fewer changes than any before it.
 pub fn Search.run_round(edit self, brief: Brief) -> Suggestion? {
@@ -35,6 +45,13 @@ pub fn Search.run_round(edit self, brief: Brief) -> Suggestion? {
   } else {
     @fewest_changes == old @fewest_changes
   }
+
+  // A design that already meets its brief comes back as it is.
+  claim if (old self).is_new() and any setup: Setup { solves(brief, setup, brief.design) } {
+    result is some(found) and found.grid == brief.design and found.changed == 0
+  }
+
+  claim if (old self).is_new() and allows_plain_weave(brief) { result is not none }
 
   var found = if @rounds == 0 { Suggestion.vet(brief, brief.design) } else { none }
   if found is none {
@@ -91,5 +108,18 @@ fn Search.run_trial(edit self, brief: Brief) -> Trial {
 
 // The last resort, which has no floats at all, and fits any loom with two shafts and two pedals.
 fn plain_weave(design: Grid) -> Grid {
-  Grid.filled_by(design.height(), design.width, (row, column) => (row + column) % 2 == 0)
+  claim result.has_shape_of(design)
+  claim every thread in result.rows { is_held_down(thread, 1) }
+  claim every thread in columns_of(result) { is_held_down(thread, 1) }
+  claim any setup: Setup {
+    weaves(setup, result) and setup.shafts() == 2 and setup.pedals() == 2
+  }
+
+  alternating = Setup {
+    threading: List.filled_by(design.width, column => Size(column % 2)),
+    tie_up: Grid.filled_by(2, 2, (pedal, shaft) => pedal == shaft),
+    pedal_order: List.filled_by(design.height(), row => Size(row % 2)),
+  }
+
+  alternating.weave()
 }
