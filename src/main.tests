@@ -177,6 +177,18 @@ test "fits that run at once get the replies that each gets alone" with scenarios
   })
 }
 
+// These faults only hit a connection's own task. fitting.tests has a fault in a search.
+test "a fault closes one connection, and harms nobody else" with scenarios {
+  with_server(() => {
+    calls = "{fit_call("ama")}\n"
+    answer = simulate(only: [:task_panic], () => write_bytes("unlucky", calls, 1s))
+    replies = answer.bytes().utf8_lossy().lines().map(line => copy line)
+    expect replies
+      == fit_replies("ama").first_items(if answer.is_closed() { replies.size } else { 2 })
+    expect send("designer", [fit_call("ama")]) == fit_replies("ama")
+  })
+}
+
 test "a client that leaves in the middle of a fit harms nobody" with scenarios {
   with_server(() => {
     _ = write_bytes("hasty", "{slow_call("a")}\n", 0s)
