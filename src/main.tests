@@ -177,6 +177,37 @@ test "fits that run at once get the replies that each gets alone" with scenarios
   })
 }
 
+// With three or four shafts, this gets a better suggestion in a later round.
+fn improving_call(id: Str, shafts: Int) -> Text {
+  call = `{"id":"ID","call":"fit","grid":["##.#...",".#.##.#","#....#.",".##..#.",".##..#.",`
+    + `"##.#.##","......."],"max_float":{"warp":2,"weft":2},"loom":{"shafts":N,"pedals":3}}`
+  call.replace("ID", id).replace("N", "{shafts}")
+}
+
+test "fits that stream several suggestions get the same ones on a busy server" with scenarios {
+  set_time_limit(120s)
+  with_server(() => {
+    (ama, kofi) = (improving_call("ama", 3), improving_call("kofi", 4))
+    alone = send("alone", [ama]) + send("alone", [kofi])
+    for id in ["ama", "kofi"] {
+      counts = replies_to(id, alone).filter_map(line => json.parse(line).at("changed").as_int())
+      expect counts is [first, second, ..] and second < first
+    }
+
+    // The last client's first fit is canceled partway, and its id is used again.
+    cancel = `{"id":"ama","call":"cancel"}`
+    calls: List<List<Text>> = [
+      [ama, kofi],
+      [kofi, plain_call, ama],
+      [slow_call("ama"), kofi, cancel, ama],
+    ]
+    for replies in tasks.map_index(3, n => send("client {n}", calls[n])) {
+      after_cancel = replies.find(done("ama", "canceled")).map(at => at + 1) else 0
+      expect replies_to("ama", replies[after_cancel..]) + replies_to("kofi", replies) == alone
+    }
+  })
+}
+
 // These faults only hit a connection's own task. fitting.tests has a fault in a search.
 test "a fault closes one connection, and harms nobody else" with scenarios {
   with_server(() => {

@@ -178,6 +178,44 @@ fn are_tight(threads: [Text], limit: Int) -> Bool {
   not threads.any(thread => thread.contains(over) or thread.contains(under))
 }
 
+// Returns each fit's replies, once all are done. An id is the fit's position.
+fn run_fits(port: net.Port, calls: [Call]) -> List<List<Reply>> {
+  var client = Client.new(port)
+  var replies = List.filled(calls.size, List<Reply>())
+  var running = calls.size
+  for at, call in calls { client.send(Call { ..call, id: "{at}" }) }
+  while running > 0 {
+    reply = client.receive()
+    at = reply.id?.to_int() else panic("a reply has no id")
+    if reply.reply != "suggestion" { running -= 1 }
+    replies[at].push(Reply { ..reply, id: none })
+  }
+
+  replies
+}
+
+// Here the searches' rounds really run side by side, on whichever thread is free.
+fn check_fits_on_a_busy_server(port: net.Port) {
+  calls = [4, 6, 8].map(shafts => Call {
+    id: "",
+    call: "fit",
+    grid: noise(20, 16),
+    protected: draw(20, 16, (y, x) => y < 2 and x < 2),
+    max_float: Limits { warp: 4, weft: 3 },
+    loom: Loom { shafts, pedals: 6 },
+  })
+
+  alone = calls.map(call => run_fits(port, [call])[0])
+  for at, replies in alone {
+    ensure(replies.size > 2, "a fit should have improved on its first suggestion")
+    for reply in replies[..replies.size - 1] { check_suggestion(calls[at], reply) }
+  }
+
+  for busy in tasks.map_index(6, _ => run_fits(port, calls)) {
+    ensure(busy == alone, "a busy server gave other suggestions")
+  }
+}
+
 // Only plain weave meets these limits, and the protected cells rule that out. The server doesn't
 // spot it, so the search runs for many seconds and sends nothing.
 fn hopeless_fit() -> Call {
@@ -217,6 +255,7 @@ fn main() {
 
   check_largest_quick_calls(port)
   check_largest_fits(port)
+  check_fits_on_a_busy_server(port)
   check_calls_during_a_fit(port)
   check_unfinished_line(port)
 
