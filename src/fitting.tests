@@ -52,3 +52,21 @@ test "a search that panics ends as failed, gives back its turn, and harms no oth
     }
   }
 }
+
+test "a search pauses while its mail is unread, and then goes on as if it hadn't" {
+  set_time_limit(120s)
+  design = drawn("##.#... .#.##.# #....#. .##..#. .##..#. ##.#.## .......")
+  brief = Frozen.of(unprotected(design, 3, 3, 2))
+  with Fits = Board.new() {
+    tasks.cancel_when(() => {
+      expect Fits.start("a", brief) == :started
+      prompt = read_all()
+      expect prompt is [:suggestion(_), :suggestion(_), .., :done(_)]
+
+      expect Fits.start("a", brief) == :started
+      _ = tasks.sleep(30s)
+      expect Fits.take_mail() == prompt[0].line()
+      expect read_all() == prompt[1..]
+    }, run_jobs)
+  }
+}

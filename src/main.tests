@@ -228,6 +228,44 @@ test "a client that leaves in the middle of a fit harms nobody" with scenarios {
   })
 }
 
+// The reply to this is larger than a connection holds, so the server has to wait for its client.
+fn flooding_call() -> Text {
+  picture = List.filled_by(64, row => (if row % 4 < 2 { "##.." } else { "..##" }).repeat(16))
+  `{"id":"flood","call":"floats","max_float":{"warp":1,"weft":1},"grid":GRID}`.replace(
+    "GRID",
+    json.encode(picture),
+  )
+}
+
+// Sends a fit and a flood, and reads nothing.
+fn stall(connection: Str) {
+  _ = write_bytes(connection, "{slow_call("a")}\n{flooding_call()}\n", 0s)
+}
+
+test "a client that stops reading holds up nobody, and misses nothing if it's back within a minute"
+    with scenarios {
+  with_server(() => {
+    prompt = send("prompt", [slow_call("a"), flooding_call()])
+    stall("slow")
+    expect send("designer", [fit_call("a")]) == fit_replies("a")
+    wait(55s)
+
+    replies = send("slow", [])
+    expect replies.sum(line => line.size) > 64 << 10
+    for id in ["a", "flood"] { expect replies_to(id, replies) == replies_to(id, prompt) }
+  })
+}
+
+test "a client that stops reading is dropped after a minute" with scenarios {
+  with_server(() => {
+    stall("slow")
+    wait(65s)
+    late = write_bytes("slow", "", 1s)
+    expect late.is_closed() and not late.bytes().contains(`"weft":`)
+    expect send("designer", [fit_call("a")]) == fit_replies("a")
+  })
+}
+
 test "a connection is closed a minute after its last fit ends" with scenarios {
   with_server(() => {
     expect send("designer", [fit_call("a")]) == fit_replies("a")
