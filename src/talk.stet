@@ -20,6 +20,11 @@ pub const options: listener.Options = listener.Options {
 }
 
 pub fn handle_connection(edit connection: Connection) {
+  // Only these functions, which have claims on what they pass, start a fit or speak for one.
+  claim never uses Fits.start except [answer]
+  claim never uses Fits.post except [fitting.stream_suggestions, Board.finish]
+  claim never uses Fits.finish except [fitting.finish_job, cancel_fit]
+
   with Fits = Board.new() {
     tasks.cancel_when(() => answer_calls(edit connection), () => fitting.run_jobs())
   }
@@ -138,6 +143,13 @@ fn start_fit(call: request.Fit) fails Refusal {
 }
 
 fn cancel_fit(id: Str) fails Refusal {
+  claim before Fits.finish(ticket, line) {
+    (last Fits.ticket_of(asked) returned found and asked == id and found == ticket)
+      and any done: reply.Done {
+        reply.says(line, :done(done)) and done.id == id and done.outcome is :canceled
+      }
+  }
+
   ticket = Fits.ticket_of(id) else fail Refusal { message: "no fit with this id is running" }
   Fits.finish(ticket, Reply.done(reply.Done { id, outcome: :canceled }).line())
 }
