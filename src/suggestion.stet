@@ -28,6 +28,7 @@ pub fn Suggestion.vet(brief: Brief, take cloth: Grid) -> Suggestion? {
   changes = brief.design.differences(cloth)
   if changes.overlaps(brief.protected) { return none }
   changed = changes.marked_count()
+  prove solves(brief, setup, cloth)  // This is the setup that the first claim says exists.
   Suggestion { grid: cloth, setup, changes, changed }
 }
 
