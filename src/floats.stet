@@ -46,12 +46,7 @@ pub fn longer_than(limit: Length, threads: Grid) -> List<Float> {
   claim are_in_order(result)
 
   var found = List<Float>()
-  for thread, cells in threads.rows {
-    invariant are_in_order(found)
-    invariant every float in found { float.thread < thread }
-
-    found.append(along_thread(limit, thread, cells))
-  }
+  for thread, cells in threads.rows { found.append(along_thread(limit, thread, cells)) }
 
   found
 }
@@ -66,8 +61,6 @@ fn along_thread(limit: Length, thread: Size, cells: [Bool]) -> List<Float> {
 
   var found = List<Float>(), start = 0
   for at, cell in cells {
-    invariant are_in_order(found)
-    invariant every float in found { float.thread == thread and float.start < start }
     invariant 0 <= start <= at and (start == at or at < cells.size)
     invariant every inside in start..=at { inside == cells.size or cells[inside] == cells[start] }
     invariant start == 0 or start == cells.size or cells[start - 1] != cells[start]

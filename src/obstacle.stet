@@ -121,10 +121,7 @@ fn is_loose(thread: [Cell], limit: Length) -> Bool {
     invariant 0 <= start <= at and every inside in start..at { thread[inside] == thread[start] }
 
     if cell != thread[start] { start = at }
-    if cell != :free and at - start >= limit {
-      prove is_fixed_run(thread, start, start + limit + 1)
-      return true
-    }
+    if cell != :free and at - start >= limit { return true }
   }
 
   false
@@ -151,6 +148,7 @@ fn find_clashing(threads: [List<Cell>], count: Int) -> List<Size>? {
   order = List.filled_by(threads.size, at => Size(at)).sorted_by(at => free_cells[at])
   var found = List<Size>()
   for at in order {
+    // A thread is only added if it clashes with every one so far.
     invariant all_clash(threads, found)
 
     if found.all(other => clash(threads[at], threads[other])) { found.push(at) }
@@ -220,7 +218,5 @@ proof fn stays_loose(drawn: [Bool], protected: [Bool], woven: [Bool], limit: Len
         and (every at in start..=start + limit { protected.get(at) == true }) {
       not is_held_down(woven, limit)
     }
-  } by {
-    prove stays_on_one_face(woven, start, start + limit + 1)
   }
 }

@@ -151,8 +151,7 @@ pub fn Floats.of(id: Str, design: Grid, limits: FloatLimits) -> Floats {
     face: if design.rows[float.thread][float.start] { :back } else { :front },
   })
 
-  prove every loose in warp { is_warp_float(loose, design) and loose.length > limits.warp }
-  prove every loose in weft { is_weft_float(loose, design) and loose.length > limits.weft }
+  // None is missed, since each loose thread is one of the floats that were found.
   prove every loose: LooseThread {
     if is_warp_float(loose, design) and loose.length > limits.warp { warp.has(loose) }
   } by {

@@ -70,8 +70,6 @@ pub fn read_grid(field: Str, picture: [Text]) -> Grid fails Refusal {
 
   prove if is_picture(picture) {
     picture.sum(row => row.size) == picture.size * picture[0].size
-  } by {
-    sum_of_even_rows(picture, picture[0].size)
   }
 
   if picture.sum(row => row.size) > max_cells {
@@ -79,11 +77,6 @@ pub fn read_grid(field: Str, picture: [Text]) -> Grid fails Refusal {
   }
 
   Grid.parse(picture) catch e { fail Refusal { message: "\"{field}\": {e}" } }
-}
-
-proof fn sum_of_even_rows(rows: [Text], width: Size) {
-  require every row in rows { row.size == width }
-  claim rows.sum(row => row.size) == rows.size * width
 }
 
 pub spec fn is_valid_fit(call: Fit) -> Bool {

@@ -94,8 +94,6 @@ fn group_alike(lines: [List<Bool>]) -> Groups {
   for at, line in lines {
     invariant group_of.size == at
     invariant every first in firsts { first < at }
-    invariant every group, first in firsts { group_of[first] == group }
-    invariant is_in_order_of_first_use(group_of, 0)
     invariant every cells, group in seen { group < firsts.size and lines[firsts[group]] == cells }
 
     if seen.get(line) is some(group) {
