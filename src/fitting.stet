@@ -23,9 +23,12 @@ pub fn run_jobs() {
   }
 }
 
-// The ending has the job's id, and it's only `impossible` if that's so.
+// The ending has the job's id. It's only `impossible` if that's so, and it never says that there's
+// nothing to suggest where plain weave would do.
 spec fn is_true_ending(done: Done, job: Job) -> Bool {
-  done.id == job.id and if done.outcome is :impossible { is_impossible(job.brief) }
+  done.id == job.id
+    and (if done.outcome is :impossible { is_impossible(job.brief) })
+    and (if done.outcome is :impossible | :none_found { not allows_plain_weave(job.brief) })
 }
 
 fn finish_job(job: Job) {
