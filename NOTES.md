@@ -13,10 +13,12 @@
 5. A suggestion never leaves a thread loose for longer than I allow.
 6. When I ask about loose threads, I'm told of every one that's too long, and of no other.
 7. I'm never told that my design needs more shafts or pedals than it does.
+8. I'm only told that a fit is impossible if it is, and the rows or columns that are named really are the trouble.
 
 ## Other rules
 - Every thread is on a shaft and every row has a pedal, even a thread that's never lifted or a row that lifts nothing.
 - Shafts and pedals are numbered in the order of their first use.
+- Loose threads are listed thread by thread, and in order along each thread.
 - A suggestion also mends loose threads that the designer drew, even if the design fits the loom.
 - A design that already fits, with no loose thread, comes back as a suggestion with no changes.
 - With nothing protected, a loom with at least two shafts and two pedals always gets a suggestion, however many changes that takes.

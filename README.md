@@ -56,9 +56,22 @@ An error with no `id` ends the connection and its fits. That follows a line that
 A grid may have 262,144 cells, and 4,096 on a side. A loom may have 64 shafts and 64 pedals, an id 64 bytes, and a line 1 MiB. A connection may run 16 fits at once.
 
 ## What's proved
-- A draft's setup weaves its grid exactly, and no setup that presses one pedal at a time does so with fewer shafts or pedals, given that every thread is on a shaft.
-- Finding floats gives every one that's too long, and no other. Turning those into the reply's rows, columns and faces is only tested.
-- The search isn't proved. Instead each suggestion is checked at run time before it's sent, and that check is proved to pass just the cloths that fit the loom, keep the protected cells and leave no thread loose for too long. A suggestion's setup is proved to weave its grid, and `changes` and `changed` to be exactly the altered cells.
-- Reading a grid from `#` and `.`, and writing one back, keeps every cell.
+The proofs run from the JSON line of a call to the reply that's made for it. They rely on Stet's JSON library, and don't rule out a panic, which would end one fit or one connection.
 
-Only tested: that the search finds small changes (against trying every cloth on tiny designs, and against known answers on larger ones), that `impossible` is only said when it's true, the JSON, and all that connections do, such as giving each reply to the right call.
+- **Reading a call.** A valid call's grid is never refused, up to the limits above. A grid is read cell for cell. A fit works on just the grid, loom, limits and protected cells that you sent, and with no `protected`, nothing is.
+- **Drafts.** The setup weaves your grid exactly. No setup that presses one pedal at a time does so with fewer shafts or pedals, given that every thread is on a shaft.
+- **Floats.** The reply lists each float that's too long once, with its row, column, length and face, and lists no other.
+- **Suggestions.** The search isn't proved. Instead each cloth that it proposes is checked at run time, and that check is proved to pass just the cloths that meet your call. So each suggestion's line has your fit's id, and a setup that weaves its grid within your loom. It keeps the protected cells, leaves no thread loose for too long, and marks and counts exactly the altered cells.
+- **Numbering.** In drafts and suggestions, shafts and pedals are numbered in the order of their first use.
+- **`impossible`** is only said if no setup for that loom weaves a cloth that meets your call. The rows or columns that the server picks for its `reason` really do clash, or hold a protected float that's too long. Writing them out in words is only tested.
+- **Getting an answer.** If your design already meets the call, the search's first round returns it unchanged. With nothing protected and at least two shafts and two pedals, a fit never ends as `impossible` or `none_found`. A search that runs to its end reports `found` just if it made a suggestion.
+- **Keeping fits apart.** A valid fit gets a place unless its id is in use or 16 are running. Nothing is queued for it after its `done`, even if its id is used again, and a `cancel` ends no other fit.
+
+## What's only tested
+- That the search finds small changes: against trying every cloth on tiny designs, and against known answers on larger ones.
+- That each suggestion has fewer changes than the last. That's proved of one round, but not of handing the best count on to the next.
+- That a hopeless call is spotted. Not all are, and the rest end as `none_found`.
+- That a fit gets the same suggestions on a busy server.
+- When a fit ends as `canceled` or `failed`, and that a failed one harms no other.
+- The wording and ids of errors, and the order in which floats are listed.
+- All that a connection does: splitting lines, handing fits to workers, writing replies to the socket, timeouts, a client that stops reading or leaves, and shutdown.
