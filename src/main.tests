@@ -266,6 +266,23 @@ test "a client that stops reading is dropped after a minute" with scenarios {
   })
 }
 
+// This already fits the loom, and its suggestion is larger than a connection holds.
+fn large_fit_call(id: Str) -> Text {
+  picture = List.filled_by(256, row => (if row % 2 == 0 { "#." } else { ".#" }).repeat(64))
+  fit_call(id).replace(`["###.",".#.#","#.#."]`, json.encode(picture))
+}
+
+test "a client may send a fit for each weaver before it reads anything" with scenarios {
+  with_server(() => {
+    replies = send("designer", List.filled_by(16, n => large_fit_call("{n}")))
+    for n in 0..16 {
+      expect replies_to("{n}", replies) is [suggestion, ending]
+        and suggestion.contains(`"changed":0,`)
+        and ending == done("{n}", "found")
+    }
+  })
+}
+
 test "a connection is closed a minute after its last fit ends" with scenarios {
   with_server(() => {
     expect send("designer", [fit_call("a")]) == fit_replies("a")

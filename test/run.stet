@@ -216,6 +216,50 @@ fn check_fits_on_a_busy_server(port: net.Port) {
   }
 }
 
+// The first reply fills the sockets' buffers, and then come 16 of the longest lines. The client
+// reads nothing until it has sent them all and closed its sending side.
+fn check_largest_batch(port: net.Port) {
+  basket = draw(512, 512, (y, x) => (y / 2 + x / 2) % 2 == 0)
+  floats = Call {
+    id: "floats",
+    call: "floats",
+    grid: basket,
+    max_float: Limits { warp: 1, weft: 1 },
+  }
+
+  fit = Call {
+    id: "",
+    call: "fit",
+    grid: basket,
+    protected: basket,
+    max_float: Limits { warp: 2, weft: 2 },
+    loom: Loom { shafts: 2, pedals: 2 },
+  }
+
+  var client = Client.new(port)
+  client.send(floats)
+  for n in 0..16 {
+    line = json.encode(Call { ..fit, id: "{n}" }).pad_end(1 << 20)
+    tasks.limit_waits(30s, () => client.socket.add("{line}\n".bytes))
+  }
+
+  Net.shutdown(client.socket)
+  ensure(client.receive().warp.size == 512 * 256, "floats are missing")
+  var suggested = Set<Text>(), ended = Set<Text>()
+  while ended.size < 16 {
+    reply = client.receive()
+    if reply.reply == "working" { continue }
+    id = reply.id else panic("a reply has no id")
+    if reply.reply == "suggestion" {
+      check_suggestion(fit, reply)
+      ensure(suggested.add(id), "a design that fits got two suggestions")
+    } else {
+      ensure(reply.outcome == "found" and suggested.has(id), "a fit in a batch got no suggestion")
+      ensure(ended.add(id), "a fit ended twice")
+    }
+  }
+}
+
 // Only plain weave meets these limits, and the protected cells rule that out. The server doesn't
 // spot it, so the search runs for many seconds and sends nothing.
 fn hopeless_fit() -> Call {
@@ -256,6 +300,7 @@ fn main() {
   check_largest_quick_calls(port)
   check_largest_fits(port)
   check_fits_on_a_busy_server(port)
+  check_largest_batch(port)
   check_calls_during_a_fit(port)
   check_unfinished_line(port)
 
