@@ -25,6 +25,11 @@ pub fn handle_connection(edit connection: Connection) {
   claim never uses Fits.post except [fitting.stream_suggestions, Board.finish]
   claim never uses Fits.finish except [fitting.finish_job, cancel_fit]
 
+  // A client that's still sending may not be reading yet. So whenever a reply has to wait, there's
+  // room for 16 of the longest lines to arrive meanwhile.
+  claim never uses Connection.send except [Connection.send_while_reading]
+  claim before Connection.send_while_reading(_, _, room) { room > 16 << 20 }
+
   with Fits = Board.new() {
     tasks.cancel_when(() => answer_calls(edit connection), () => fitting.run_jobs())
   }
