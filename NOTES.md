@@ -25,4 +25,4 @@
 - The same `fit` always gets the same suggestions, however busy the server is.
 - A call with an unknown field is refused, so a misspelled `protected` can't leave a motif unprotected.
 - A `fit` is refused if one with its id is running on that connection, and a `cancel` if none is.
-- Once unread replies fill a connection, its fits pause, and a minute later it is closed.
+- Once unread replies fill a connection, its fits pause, and calls that arrive meanwhile wait until the client reads.

@@ -51,9 +51,11 @@ A fit takes about a second for a 40 by 40 motif, and five for a strip of 1,024 b
     > {"id":"c","call":"draft","grid":["#.","#"]}
     < {"reply":"error","id":"c","message":"\"grid\": row 2 isn't as long as row 1"}
 
-An error with no `id` ends the connection and its fits. That follows a line that isn't a call, a minute of silence with no fit running, a full server or a shutdown. If you close your sending side, your fits carry on, and you get `{"reply":"working"}` for each second without news.
+An error with no `id` ends the connection and its fits. That follows a line that isn't a call, a minute of silence with no fit running or partway through a line, a full server or a shutdown. If you close your sending side, your fits carry on, and you get `{"reply":"working"}` for each second without news.
 
 A grid may have 262,144 cells, and 4,096 on a side. A loom may have 64 shafts and 64 pedals, an id 64 bytes, and a line 1 MiB. A connection may run 16 fits at once.
+
+You may send 16 MiB of calls before you read any reply, which is enough for 16 of the largest fits. But if replies fill the connection and you read none for a minute, it's closed with no message, even if you're still sending. So on a slow link, read as you send.
 
 ## What's proved
 The proofs run from the JSON line of a call to the reply that's made for it. They rely on Stet's JSON library, and don't rule out a panic, which would end one fit or one connection.

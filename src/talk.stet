@@ -11,12 +11,16 @@ import ./request { Refusal, Request, makes_call }
 // At worst, a design has as many loose threads as cells.
 const float_reply_memory_per_cell = 200
 
+// This has room for all of a connection's fits, and a quick call.
+const max_read_ahead = (board.max_fits + 1) * request.max_line_size
+
 pub const options: listener.Options = listener.Options {
   read_timeout: 60s,  // This is set because `next_line` changes the idle timeout, its default.
   shutdown_timeout: 4s,
   files_per_connection: 0,
-  memory_per_connection: 32 << 20,
-  limits: tasks.Limits { cpu: :per_slice(10s), memory: 128 << 20 },
+  memory_per_connection: 64 << 20,
+  // With 16 cores, the largest searches, floats reply and read-ahead come to about 160 MB at once.
+  limits: tasks.Limits { cpu: :per_slice(10s), memory: 256 << 20 },
 }
 
 pub fn handle_connection(edit connection: Connection) {
@@ -41,14 +45,14 @@ fn answer_calls(edit connection: Connection) {
 
     // This closes the connection, since the client may be speaking some other protocol.
     id = request.id_of(line)
-      else return connection.send(last_line("a call is a JSON object with an id of 1 to 64 bytes"))
+      else return send_last(edit connection, "a call is a JSON object with an id of 1 to 64 bytes")
     response = answer(edit connection, line) catch Refusal { message } {
       Reply.error(reply.Error { id, message })
     }
 
     if response is some(ready) {
       send_mail(edit connection)  // so that a late cancel's error follows the call's `done`
-      connection.send(ready.line())
+      send(edit connection, ready.line())
     }
   }
 }
@@ -72,20 +76,28 @@ fn next_line(edit connection: Connection) -> List<u8> {
 // gone, so it gets `working` while there's no news, or its searches would run on for nobody.
 fn finish_fits(edit connection: Connection) {
   if connection.buffered_size() > 0 {
-    return connection.send(last_line("the last line didn't end with a newline"))
+    return send_last(edit connection, "the last line didn't end with a newline")
   }
 
   while not Fits.is_empty() {
     if listener.is_draining() { fail listener.EndReason.draining }
     news = connection.wait_for(Fits.notify(), 1s, () => Fits.has_mail())
-    if news is :timed_out { connection.send(Reply.working.line()) }
+    if news is :timed_out { send(edit connection, Reply.working.line()) }
     send_mail(edit connection)
     connection.mark_idle()
   }
 }
 
+fn send(edit connection: Connection, lines: Str) {
+  connection.send_while_reading(lines, max_read_ahead)
+}
+
+fn send_last(edit connection: Connection, message: Str) {
+  send(edit connection, last_line(message))
+}
+
 fn send_mail(edit connection: Connection) {
-  if Fits.has_mail() { connection.send(Fits.take_mail()) }
+  if Fits.has_mail() { send(edit connection, Fits.take_mail()) }
 }
 
 // A quick call's reply has its id, and is right for the grid and the limits that it gave.

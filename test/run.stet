@@ -47,6 +47,12 @@ fn Client.new(port: net.Port) -> Client {
 
 fn Client.send(self, call: Call) { @socket.add("{json.encode(call)}\n".bytes) }
 
+// Pads the call to the longest line that's allowed.
+fn Client.send_longest(self, call: Call) {
+  line = json.encode(call).pad_end(1 << 20)
+  tasks.limit_waits(30s, () => @socket.add("{line}\n".bytes))
+}
+
 fn Client.receive(edit self) -> Reply {
   ensure(tasks.limit_waits(120s, () => @socket.next_line(edit @lines)), "the server hung up")
   json.decode<Reply>(@lines.line())
@@ -77,6 +83,13 @@ fn noise(height: Int, width: Int) -> List<Text> {
   draw(height, width, (_, _) => rng.chance(0.5))
 }
 
+fn basket_weave() -> List<Text> { draw(512, 512, (y, x) => (y / 2 + x / 2) % 2 == 0) }
+
+// The reply has as many loose threads as any can.
+fn densest_floats() -> Call {
+  Call { id: "a", call: "floats", grid: basket_weave(), max_float: Limits { warp: 1, weft: 1 } }
+}
+
 fn check_largest_quick_calls(port: net.Port) {
   var client = Client.new(port)
   for design in [noise(4096, 64), noise(64, 4096)] {
@@ -84,14 +97,8 @@ fn check_largest_quick_calls(port: net.Port) {
     ensure(client.receive().setup.map(setup => weave(setup)) == design, "a draft is wrong")
   }
 
-  basket = draw(512, 512, (y, x) => (y / 2 + x / 2) % 2 == 0)
-  client.send(Call {
-    id: "a",
-    call: "floats",
-    grid: basket,
-    max_float: Limits { warp: 1, weft: 1 },
-  })
-
+  basket = basket_weave()
+  client.send(densest_floats())
   Reply { warp, weft, .. } = client.receive()
   ensure(warp.size == 512 * 256 and weft.size == 512 * 256, "floats are missing")
 
@@ -219,30 +226,18 @@ fn check_fits_on_a_busy_server(port: net.Port) {
 // The first reply fills the sockets' buffers, and then come 16 of the longest lines. The client
 // reads nothing until it has sent them all and closed its sending side.
 fn check_largest_batch(port: net.Port) {
-  basket = draw(512, 512, (y, x) => (y / 2 + x / 2) % 2 == 0)
-  floats = Call {
-    id: "floats",
-    call: "floats",
-    grid: basket,
-    max_float: Limits { warp: 1, weft: 1 },
-  }
-
   fit = Call {
     id: "",
     call: "fit",
-    grid: basket,
-    protected: basket,
+    grid: basket_weave(),
+    protected: basket_weave(),
     max_float: Limits { warp: 2, weft: 2 },
     loom: Loom { shafts: 2, pedals: 2 },
   }
 
   var client = Client.new(port)
-  client.send(floats)
-  for n in 0..16 {
-    line = json.encode(Call { ..fit, id: "{n}" }).pad_end(1 << 20)
-    tasks.limit_waits(30s, () => client.socket.add("{line}\n".bytes))
-  }
-
+  client.send(densest_floats())
+  for n in 0..16 { client.send_longest(Call { ..fit, id: "{n}" }) }
   Net.shutdown(client.socket)
   ensure(client.receive().warp.size == 512 * 256, "floats are missing")
   var suggested = Set<Text>(), ended = Set<Text>()
@@ -282,6 +277,25 @@ fn check_calls_during_a_fit(port: net.Port) {
   ensure(client.receive().outcome == "canceled", "the fit wasn't canceled")
 }
 
+// A connection holds the most when all of its searches run at once, its unread input is at its
+// limit, and it's building the largest reply.
+fn check_most_memory(port: net.Port) {
+  server = start_server(port, [exec.EnvVar { name: "STET_CORES", value: "16" }])
+  var client = Client.new(port)
+  fit = hopeless_fit()
+  for n in 0..16 { client.send(Call { ..fit, id: "{n}" }) }
+  _ = tasks.sleep(2s)
+
+  floats = densest_floats()
+  for _ in 0..17 { client.send_longest(floats) }
+  _ = tasks.sleep(1s)
+  for _ in 0..17 {
+    ensure(client.receive().warp.size == 512 * 256, "floats are missing")
+  }
+
+  _ = exec.stop(server, :term, 10s)
+}
+
 fn check_unfinished_line(port: net.Port) {
   var client = Client.new(port)
   client.socket.add(`{"id":"a"`.bytes)
@@ -289,14 +303,24 @@ fn check_unfinished_line(port: net.Port) {
   ensure(client.receive().message == "the last line didn't end with a newline", "a line was lost")
 }
 
-fn main() {
+fn start_server(port: net.Port, variables: List<exec.EnvVar> = []) -> exec.Child {
   program = Env.get("PROGRAM") else panic("PROGRAM isn't set")
-  port = settings.port("PORT") else panic("PORT isn't set")
   command = exec.any_program(program, ["--listen", "127.0.0.1:{port}"])
-  :started(server) = exec.start(command, exec.Start { output: :pipe, error: :inherit })
-    else panic("the server didn't start")
-  if Exec.stream(server, :output)?.next() is none { panic("the server didn't start") }
+  :started(server) = exec.start(command, exec.Start {
+    output: :pipe,
+    error: :inherit,
+    settings: variables,
+  }) else panic("the server didn't start")
 
+  if Exec.stream(server, :output)?.next() is none { panic("the server didn't start") }
+  server
+}
+
+fn main() {
+  port = settings.port("PORT") else panic("PORT isn't set")
+  check_most_memory(net.Port(port + 1))
+
+  server = start_server(port)
   check_largest_quick_calls(port)
   check_largest_fits(port)
   check_fits_on_a_busy_server(port)
