@@ -81,7 +81,14 @@ pub fn Board.ticket_of(self, id: Str) -> Ticket? {
   none
 }
 
-pub fn Board.next_job(edit self) -> Job? { @waiting.pop_front() }
+pub fn Board.next_job(edit self) -> Job? {
+  claim match result {
+    some(job) => (old @waiting).items() == [job] + @waiting.items()
+    none => (old @waiting).is_empty()
+  }
+
+  @waiting.pop_front()
+}
 
 // Nothing is sent for a call after its last line.
 pub fn Board.post(edit self, ticket: Ticket, line: Str) {

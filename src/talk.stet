@@ -28,6 +28,7 @@ pub fn handle_connection(edit connection: Connection) {
   claim never uses Fits.start except [answer]
   claim never uses Fits.post except [fitting.stream_suggestions, Board.finish]
   claim never uses Fits.finish except [fitting.finish_job, cancel_fit]
+  claim never uses cancel_fit except [answer]
 
   // A client that's still sending may not be reading yet. So whenever a reply has to wait, there's
   // room for 16 of the longest lines to arrive meanwhile.
@@ -119,14 +120,14 @@ fn answer(edit connection: Connection, line: [u8]) -> Reply? {
     if succeeds and makes_call(line, asked) { answers(result, asked) }
   }
 
-  // A quick call with a valid grid is never refused.
+  // A quick call with a valid grid is never refused, and the other calls reach the board.
   claim every asked: Request {
     if makes_call(line, asked) {
       match asked {
         :draft(call) => if request.is_valid_grid(call.grid) { succeeds }
         :floats(call) => if request.is_valid_grid(call.grid) { never fails Refusal }
         :fit(call) => if request.is_valid_fit(call) { Fits.start called }
-        :cancel(_) => true
+        :cancel(call) => cancel_fit(call.id) called
       }
     }
   }
@@ -135,6 +136,15 @@ fn answer(edit connection: Connection, line: [u8]) -> Reply? {
     any call: request.Fit {
       makes_call(line, Request.fit(call)) and id == call.id and request.asks_for(call, brief)
     }
+  }
+
+  claim before cancel_fit(id) {
+    any call: request.Cancel { makes_call(line, Request.cancel(call)) and id == call.id }
+  }
+
+  // A fit is refused just if it didn't start, so nobody waits for one that isn't running.
+  claim every call: request.Fit {
+    if makes_call(line, Request.fit(call)) { succeeds == (Fits.start returned :started) }
   }
 
   match request.parse(line) {
