@@ -303,6 +303,38 @@ fn check_unfinished_line(port: net.Port) {
   ensure(client.receive().message == "the last line didn't end with a newline", "a line was lost")
 }
 
+fn check_long_line(port: net.Port) {
+  var client = Client.new(port)
+  client.socket.add("{" ".repeat((1 << 20) + 1)}\n".bytes)
+  Reply { id, message, .. } = client.receive()
+  ensure(id is none and message == "a line may have at most 1048576 bytes", "a line was too long")
+}
+
+// This much memory has room for two connections.
+fn check_full_server(port: net.Port) {
+  server = start_server(port, [exec.EnvVar { name: "STET_MEMORY", value: "256M" }])
+  call = Call { id: "a", call: "draft", grid: noise(2, 2) }
+  var clients = List<Client>()
+  for place in 0..3 {
+    var client = Client.new(port)
+    client.send(call)
+    Reply { id, message, .. } = client.receive()
+    if place < 2 {
+      ensure(id == "a", "a server with room turned a client away")
+      clients.push(client)
+    } else {
+      ensure(id is none and message == "the server is full", "a full server didn't say so")
+    }
+  }
+
+  for edit client in clients {
+    client.send(call)
+    ensure(client.receive().reply == "draft", "a client lost its place to a newcomer")
+  }
+
+  _ = exec.stop(server, :term, 10s)
+}
+
 fn start_server(port: net.Port, variables: List<exec.EnvVar> = []) -> exec.Child {
   program = Env.get("PROGRAM") else panic("PROGRAM isn't set")
   command = exec.any_program(program, ["--listen", "127.0.0.1:{port}"])
@@ -319,6 +351,7 @@ fn start_server(port: net.Port, variables: List<exec.EnvVar> = []) -> exec.Child
 fn main() {
   port = settings.port("PORT") else panic("PORT isn't set")
   check_most_memory(net.Port(port + 1))
+  check_full_server(net.Port(port + 2))
 
   server = start_server(port)
   check_largest_quick_calls(port)
@@ -327,6 +360,7 @@ fn main() {
   check_largest_batch(port)
   check_calls_during_a_fit(port)
   check_unfinished_line(port)
+  check_long_line(port)
 
   // This client only listens, and its fit is still running at the shutdown.
   var listener = Client.new(port)
