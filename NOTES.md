@@ -2,8 +2,10 @@
 
 ## Open questions
 - **May a weaver press two pedals at once?** We assume not: each row takes one pedal, and each thread one shaft. Two feet could weave some designs with fewer pedals than we ask for.
-- **Is a grid the whole strip, or one repeat of it?** We assume the whole strip, so a loose thread ends at the grid's edge. If a weaver repeats a grid, loose threads can join across the seam.
+- **Is a grid the whole strip, or one repeat of it?** We assume the whole strip, so a loose thread ends at the grid's edge. If a weaver repeats a grid, loose threads can join across the seam, as they did in half of the suggestions for small random designs.
 - **Do crosswise threads count as loose too?** We assume so, and on both faces of the cloth. The designer gives a limit for each direction.
+- **Is `none_found` a good enough answer?** We assume so, though it doesn't tell a designer whether to try another loom or give up a motif. It comes for calls that are hopeless, such as a row longer than `max_float.weft` on one shaft. It also comes for some that aren't: 2 of 12 designs of 64 by 64, whose four protected motifs were cut from a 16-shaft twill that met the call. An exact search would settle each, but could take far longer.
+- **How long may a client go without reading?** We assume a minute, once replies have filled its connection. That drops a client that first sends 16 large fits at 100 KB/s. A longer wait would let a dead client hold its place for longer.
 
 ## Rules that must always hold
 1. If I weave a setup that I was sent, I get exactly the grid that goes with it.

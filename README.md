@@ -5,7 +5,7 @@ A TCP server that turns a drawn strip into a loom setup, flags long, loose threa
     stet build
     tmp/main --listen 127.0.0.1:9000
 
-It stores nothing and has no sign-in or encryption, so listen only where you trust the callers.
+It stores nothing and has no sign-in or encryption, so listen only where you trust the callers. It takes about eight connections for each GB of memory.
 
 ## Calls
 Send one JSON object on each line. Each has a `call` and an `id` of your choosing, which its replies repeat. To try the examples from bash, paste their `>` lines, without the `>`, into:
@@ -51,7 +51,7 @@ A fit takes about a second for a 40 by 40 motif, and five for a strip of 1,024 b
     > {"id":"c","call":"draft","grid":["#.","#"]}
     < {"reply":"error","id":"c","message":"\"grid\": row 2 isn't as long as row 1"}
 
-An error with no `id` ends the connection and its fits. That follows a line that isn't a call, a minute of silence with no fit running or partway through a line, a full server or a shutdown. If you close your sending side, your fits carry on, and you get `{"reply":"working"}` for each second without news.
+An error with no `id` ends the connection and its fits. That follows a line that's too long or isn't a call, a minute of silence with no fit running or partway through a line, a full server or a shutdown. If you close your sending side, your fits carry on, and you get `{"reply":"working"}` for each second without news.
 
 A grid may have 262,144 cells, and 4,096 on a side. A loom may have 64 shafts and 64 pedals, an id 64 bytes, and a line 1 MiB. A connection may run 16 fits at once.
 
@@ -67,13 +67,14 @@ The proofs run from the JSON line of a call to the reply that's made for it. The
 - **Numbering.** In drafts and suggestions, shafts and pedals are numbered in the order of their first use.
 - **`impossible`** is only said if no setup for that loom weaves a cloth that meets your call. The rows or columns that the server picks for its `reason` really do clash, or hold a protected float that's too long. Writing them out in words is only tested.
 - **Getting an answer.** If your design already meets the call, the search's first round returns it unchanged. With nothing protected and at least two shafts and two pedals, a fit never ends as `impossible` or `none_found`. A search that runs to its end reports `found` just if it made a suggestion.
-- **Keeping fits apart.** A valid fit gets a place unless its id is in use or 16 are running. Nothing is queued for it after its `done`, even if its id is used again, and a `cancel` ends no other fit.
+- **Keeping fits apart.** A valid fit gets a place unless its id is in use or 16 are running, and it's refused just if it gets none. Nothing is queued for it after its `done`, even if its id is used again, and a `cancel` ends no fit but the one that it names.
 
 ## What's only tested
 - That the search finds small changes: against trying every cloth on tiny designs, and against known answers on larger ones.
 - That each suggestion has fewer changes than the last. That's proved of one round, but not of handing the best count on to the next.
+- That a fit with protected cells finds a suggestion when one exists. It doesn't always.
 - That a hopeless call is spotted. Not all are, and the rest end as `none_found`.
 - That a fit gets the same suggestions on a busy server.
 - When a fit ends as `canceled` or `failed`, and that a failed one harms no other.
 - The wording and ids of errors, and the order in which floats are listed.
-- All that a connection does: splitting lines, handing fits to workers, writing replies to the socket, timeouts, a client that stops reading or leaves, and shutdown.
+- All that a connection does: splitting lines, telling a call from a line that isn't one, starting a worker for each fit, writing replies to the socket, timeouts, a client that stops reading or leaves, and shutdown.
