@@ -18,7 +18,8 @@ None.
 - Each row takes one pedal, and each thread one shaft.
 - Crosswise floats count as well as lengthwise ones, on both faces of the cloth.
 - Without `repeat`, the grid is the whole strip. A strip's outer edges join nothing.
-- An empty `repeat` means once each way, and still gets a `strip`. A mirror of a single line is refused even if `times` is 1.
+- An empty `repeat` means once each way, and still gets a `strip`. A null one is as if left out, as with `protected`, but a null `down` or `across` is refused.
+- A mirror of a single line is refused even if `times` is 1.
 - A call's time and memory don't grow with `times`.
 - Every copy of a motif is altered alike, and suggestions are ranked by the changes in one copy.
 - Copies of a float are listed once, with their greatest length. One that crosses a straight seam is listed where it begins, and any other at its lowest row or column.

@@ -31,6 +31,60 @@ test "a draft gives the threading, the tie-up and the pedal order" with scenario
   with_server(() => { expect ask(plain_call) == plain_reply })
 }
 
+fn with_repeat(call: Str, repeat: Str) -> Text { "{call.trim_suffix("}")},\"repeat\":{repeat}}" }
+
+// One direction of a repeat, as a field of its JSON.
+fn copies(direction: Str, times: Int, way: Str) -> Text {
+  "\"{direction}\":\{\"times\":{times},\"way\":\"{way}\"}"
+}
+
+fn repeating(call: Str, directions: [Text]) -> Text {
+  with_repeat(call, "\{{directions.join(",")}}")
+}
+
+test "a draft with a repeat has the same setup, and measures the strip" with scenarios {
+  with_server(() => {
+    call = `{"id":"a","call":"draft","grid":["##..",".##.","..##","#..#"]}`
+    alone = ask(call).trim_suffix("}")
+    expect alone.contains(`"threading":[1,2,3,4]`)
+    expect ask(repeating(call, [copies("down", 10_000, "straight"), copies("across", 4, "mirror")]))
+      == alone + `,"strip":{"rows":40000,"columns":13,"heddles":[3,4,4,2]}}`
+    expect ask(repeating(call, []))
+      == alone + `,"strip":{"rows":4,"columns":4,"heddles":[1,1,1,1]}}`
+    expect ask(with_repeat(call, "null")) == ask(call)
+  })
+}
+
+// The call's id is "a", and its grid is ["#."].
+fn expect_bad_repeats_refused(call: Str) {
+  for times in [0, 10_001] {
+    expect refusal(repeating(call, [copies("down", times, "straight")])).contains("down.times")
+  }
+
+  expect refusal(repeating(call, [copies("across", 2, "flip")])).contains("across.way")
+  expect refusal(repeating(call, [`"down":{"times":2}`])).contains("way")
+  expect refusal(repeating(call, [`"down":{"way":"straight"}`])).contains("times")
+  expect refusal(repeating(call, [`"down":{"times":2,"way":"straight","gap":1}`]))
+    .contains("isn't allowed")
+  expect refusal(repeating(call, [`"down":null`])).contains("down")
+  expect refusal(repeating(call, [copies("up", 2, "straight")])).contains("isn't allowed")
+  expect refusal(with_repeat(call, "2")).contains("repeat")
+  for times in [1, 2] {
+    expect refusal(repeating(call, [copies("down", times, "mirror")]))
+      == `"repeat.down": can't mirror a single row`
+    expect refusal(repeating(call.replace("#.", `#",".`), [copies("across", times, "mirror")]))
+      == `"repeat.across": can't mirror a single column`
+  }
+
+  expect ask(plain_call) == plain_reply
+}
+
+test "a bad repeat is refused, and the connection carries on" with scenarios {
+  with_server(() => {
+    expect_bad_repeats_refused(`{"id":"a","call":"draft","grid":["#."]}`)
+  })
+}
+
 test "loose threads are flagged in both directions and on both faces" with scenarios {
   with_server(() => {
     call =

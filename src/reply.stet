@@ -4,6 +4,7 @@ import json { Json }
 import ./brief { Brief }
 import ./floats { Float, FloatLimits, is_float }
 import ./grid { Grid, columns_of, depicts }
+import ./repeat { Copies, Repeat, repeated }
 import ./setup { Setup, is_in_order_of_first_use, is_numbered_by_first_use, weaves }
 import ./suggestion { Suggestion, meets }
 
@@ -17,7 +18,7 @@ pub type Reply =
 
 pub Reply is Json { tag = :member("reply") }
 
-pub data Draft { id: Text, setup: Instructions }
+pub data Draft { id: Text, setup: Instructions, strip: Strip? }
 pub data Floats { id: Text, warp: List<LooseThread>, weft: List<LooseThread> }
 pub data Done { id: Text, outcome: Outcome, reason: Text? = none }
 pub data Error { id: Text?, message: Text }
@@ -91,10 +92,40 @@ pub spec fn is_smallest_draft(given: Instructions, design: Grid) -> Bool {
   }
 }
 
-pub fn Draft.of(id: Str, design: Grid) -> Draft {
-  claim result.id == id and is_smallest_draft(result.setup, design)
+// What the whole strip comes to. Only a suggestion's has `changed`.
+pub data Strip { rows: Int, columns: Int, heddles: List<Int>, changed: Int? = none }
 
-  Draft { id, setup: Instructions.of(Setup.derive(design)) }
+// A weaver who repeats the instructions counts these rows and columns, and these threads on each
+// shaft. A call with no repeat gets no strip.
+pub spec fn measures(strip: Strip?, given: Instructions, repeat: Repeat?) -> Bool {
+  Repeat { down, across } = repeat else return strip is none
+  threading = repeated(given.threading, across)
+  strip is some(Strip { rows, columns, heddles, .. })
+    and rows == repeated(given.pedal_order, down).size
+    and columns == threading.size
+    and heddles.size == given.shafts
+    and every at, count in heddles { count == threading.count(shaft => shaft == at + 1) }
+}
+
+fn Strip.of(given: Instructions, repeat: Repeat) -> Strip {
+  width = given.threading.size
+  var heddles = List.filled(given.shafts, 0)
+  for column, shaft in given.threading { heddles[shaft - 1] += repeat.across.uses(width, column) }
+
+  Strip {
+    rows: repeat.down.span(given.pedal_order.size),
+    columns: repeat.across.span(width),
+    heddles,
+  }
+}
+
+pub fn Draft.of(id: Str, design: Grid, repeat: Repeat?) -> Draft {
+  claim result.id == id and is_smallest_draft(result.setup, design)
+  claim measures(result.strip, result.setup, repeat)
+
+  setup = Instructions.of(Setup.derive(design))
+  strip = repeat.map(asked => Strip.of(setup, asked))
+  Draft { id, setup, strip }
 }
 
 // A float that's too long, which begins at this row and column.

@@ -1,5 +1,5 @@
 import random
-import ./samples { random_grid }
+import ./samples { random_grid, random_repeat, whole_strip }
 
 // Walks along each thread of a picture, where `front` is the mark of a thread on the front. It
 // returns each long float as (thread, first cell, length, face), counting from 1.
@@ -27,4 +27,19 @@ test "loose threads are listed as walking along each thread finds them" (seed: u
     == long_runs(design.transposed().picture(), limits.warp, '#')
   expect weft.map(loose => (loose.row, loose.column, loose.length, loose.face))
     == long_runs(design.picture(), limits.weft, '.')
+}
+
+test "a draft's strip is what drafting the whole strip gives" (seed: u32) {
+  var rng = random.new(seed)
+  (height, width) = (rng.between(1, 5), rng.between(1, 8))
+  design = random_grid(edit rng, height, width, 0.5)
+  repeat = random_repeat(edit rng, height, width)
+  whole = Draft.of("a", whole_strip(design, repeat), none).setup
+  draft = Draft.of("a", design, repeat)
+  expect draft.setup == Draft.of("a", design, none).setup
+  expect draft.strip == Strip {
+    rows: whole.pedal_order.size,
+    columns: whole.threading.size,
+    heddles: List.filled_by(whole.shafts, at => whole.threading.count(shaft => shaft == at + 1)),
+  }
 }

@@ -3,6 +3,7 @@ import json { Json }
 import ./brief { Brief, Loom }
 import ./floats { FloatLimits }
 import ./grid { Grid, depicts, is_blank, is_picture }
+import ./repeat { Repeat }
 
 pub const max_line_size = 1 << 20
 const max_side = 4096
@@ -14,7 +15,7 @@ pub type CallId = Text where 1 <= it.size <= 64
 pub type Request = draft(Draft) | floats(Floats) | fit(Fit) | cancel(Cancel)
 pub Request is Json { tag = :member("call") }
 
-pub data Draft { id: CallId, grid: List<Text> }
+pub data Draft { id: CallId, grid: List<Text>, repeat: Repeat? }
 pub data Floats { id: CallId, grid: List<Text>, max_float: FloatLimits }
 
 pub data Fit {
@@ -77,6 +78,34 @@ pub fn read_grid(field: Str, picture: [Text]) -> Grid fails Refusal {
   }
 
   Grid.parse(picture) catch e { fail Refusal { message: "\"{field}\": {e}" } }
+}
+
+pub spec fn is_valid_repeat(asked: Repeat?, height: Int, width: Int) -> Bool {
+  if asked is some(Repeat { down, across }) {
+    (down.way is :straight or height > 1) and (across.way is :straight or width > 1)
+  }
+}
+
+pub spec fn is_valid_design(picture: [Text], repeat: Repeat?) -> Bool {
+  is_valid_grid(picture) and is_valid_repeat(repeat, picture.size, picture[0].size)
+}
+
+// Reads a call's grid, which has to suit the call's repeat.
+pub fn read_design(picture: [Text], repeat: Repeat?) -> Grid fails Refusal {
+  claim succeeds == is_valid_design(picture, repeat)
+  claim if succeeds { depicts(picture, result) }
+
+  design = read_grid("grid", picture)
+  Repeat { down, across } = repeat else return design
+  if down.way is :mirror and design.height() == 1 {
+    fail Refusal { message: `"repeat.down": can't mirror a single row` }
+  }
+
+  if across.way is :mirror and design.width == 1 {
+    fail Refusal { message: `"repeat.across": can't mirror a single column` }
+  }
+
+  design
 }
 
 pub spec fn is_valid_fit(call: Fit) -> Bool {

@@ -3,6 +3,7 @@ import random { Rng }
 import ./brief { Brief, Loom, PartCount }
 import ./floats { FloatLimits, Length }
 import ./grid { Grid }
+import ./repeat { Copies, Repeat }
 import ./setup { Setup }
 
 // Reads rows that are separated by spaces.
@@ -28,6 +29,37 @@ pub fn random_setup(edit rng: Rng, height: Size, width: Size, shafts: Size, peda
     tie_up: random_grid(edit rng, pedals, shafts, 0.5),
     pedal_order: List.filled_by(height, _ => Size(rng.below(pedals))),
   }
+}
+
+// It only mirrors a grid that has lines to turn on.
+pub fn random_repeat(edit rng: Rng, height: Size, width: Size) -> Repeat {
+  Repeat { down: random_copies(edit rng, height), across: random_copies(edit rng, width) }
+}
+
+fn random_copies(edit rng: Rng, size: Size) -> Copies {
+  Copies {
+    times: rng.between(1, 6),
+    way: if size > 1 and rng.chance(0.5) { :mirror } else { :straight },
+  }
+}
+
+// The grid's line for each of the strip's, found by laying the copies end to end.
+pub fn laid_out(size: Size, copies: Copies) -> List<Int> {
+  forward = List.filled_by(size, line => line)
+  var lines = copy forward
+  for nth in 2..=copies.times {
+    match copies.way {
+      :straight => lines.extend(forward)
+      :mirror => lines.extend((if nth % 2 == 0 { forward.reversed() } else { forward })[1..])
+    }
+  }
+
+  lines
+}
+
+pub fn whole_strip(grid: Grid, repeat: Repeat) -> Grid {
+  (rows, columns) = (laid_out(grid.height(), repeat.down), laid_out(grid.width, repeat.across))
+  Grid.filled_by(rows.size, columns.size, (row, column) => grid.rows[rows[row]][columns[column]])
 }
 
 // A brief of at most 12 cells.

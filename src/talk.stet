@@ -101,11 +101,13 @@ fn send_mail(edit connection: Connection) {
   if Fits.has_mail() { send(edit connection, Fits.take_mail()) }
 }
 
-// A quick call's reply has its id, and is right for the grid and the limits that it gave.
+// A quick call's reply has its id, and is right for the grid, repeat and limits that it gave.
 spec fn answers(response: Reply?, asked: Request) -> Bool {
   match asked {
     :draft(call) => response is some(:draft(sent)) and sent.id == call.id and any design: Grid {
-      depicts(call.grid, design) and reply.is_smallest_draft(sent.setup, design)
+      depicts(call.grid, design)
+        and reply.is_smallest_draft(sent.setup, design)
+        and reply.measures(sent.strip, sent.setup, call.repeat)
     }
     :floats(call) => response is some(:floats(sent)) and sent.id == call.id and any design: Grid {
       depicts(call.grid, design) and reply.flags_loose_threads(sent, design, call.max_float)
@@ -120,11 +122,12 @@ fn answer(edit connection: Connection, line: [u8]) -> Reply? {
     if succeeds and makes_call(line, asked) { answers(result, asked) }
   }
 
-  // A quick call with a valid grid is never refused, and the other calls reach the board.
+  // A quick call with a valid grid and repeat is never refused, and the other calls reach the
+  // board.
   claim every asked: Request {
     if makes_call(line, asked) {
       match asked {
-        :draft(call) => if request.is_valid_grid(call.grid) { succeeds }
+        :draft(call) => succeeds == request.is_valid_design(call.grid, call.repeat)
         :floats(call) => if request.is_valid_grid(call.grid) { never fails Refusal }
         :fit(call) => if request.is_valid_fit(call) { Fits.start called }
         :cancel(call) => cancel_fit(call.id) called
@@ -148,7 +151,10 @@ fn answer(edit connection: Connection, line: [u8]) -> Reply? {
   }
 
   match request.parse(line) {
-    :draft(call) => return :draft(reply.Draft.of(call.id, request.read_grid("grid", call.grid)))
+    :draft(call) => {
+      design = request.read_design(call.grid, call.repeat)
+      return :draft(reply.Draft.of(call.id, design, call.repeat))
+    }
     :floats(call) => {
       design = request.read_grid("grid", call.grid)
       connection.reserve_memory(design.height() * design.width * float_reply_memory_per_cell)
