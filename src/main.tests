@@ -82,6 +82,7 @@ fn expect_bad_repeats_refused(call: Str) {
 test "a bad repeat is refused, and the connection carries on" with scenarios {
   with_server(() => {
     expect_bad_repeats_refused(`{"id":"a","call":"draft","grid":["#."]}`)
+    expect_bad_repeats_refused(floats_call("#.", 2, 2))
   })
 }
 
@@ -97,6 +98,52 @@ test "loose threads are flagged in both directions and on both faces" with scena
         + `{"row":3,"column":1,"length":3,"face":"back"}]}`
     expect ask(call.replace(`"warp":2`, `"warp":3`)).contains(`"warp":[],"weft":[{`)
     expect refusal(call.replace(`"warp":2`, `"warp":0`)).contains("max_float.warp")
+  })
+}
+
+// The rows are separated by spaces.
+fn floats_call(rows: Str, warp: Int, weft: Int) -> Text {
+  `{"id":"a","call":"floats","grid":["ROWS"],`.replace("ROWS", rows.replace(" ", `","`))
+    + "\"max_float\":\{\"warp\":{warp},\"weft\":{weft}}}"
+}
+
+fn floats_reply(warp: Str, weft: Str) -> Text {
+  `{"reply":"floats","id":"a","warp":[WARP],"weft":[WEFT]}`
+    .replace("WARP", warp)
+    .replace("WEFT", weft)
+}
+
+test "a float that crosses a straight seam is listed where it begins" with scenarios {
+  with_server(() => {
+    call = floats_call("#.# #.. .## #.# ##.", 2, 2)
+    expect ask(repeating(call, [copies("down", 1, "straight")])) == floats_reply("", "")
+    expect ask(repeating(call, [copies("down", 3, "straight")]))
+      == floats_reply(`{"row":4,"column":1,"length":4,"face":"front","seam":true}`, "")
+  })
+}
+
+test "a float grows where a mirror turns, and only there" with scenarios {
+  with_server(() => {
+    call = floats_call("##.#... ..#.#.#", 2, 2)
+    expect ask(repeating(call, [copies("across", 1, "mirror")]))
+      == floats_reply("", `{"row":1,"column":5,"length":3,"face":"front"}`)
+    expect ask(repeating(call, [copies("across", 2, "mirror")]))
+      == floats_reply("", `{"row":1,"column":5,"length":5,"face":"front","seam":true}`)
+    expect ask(repeating(call, [copies("across", 3, "mirror")])) == floats_reply(
+      "",
+      `{"row":1,"column":1,"length":3,"face":"back","seam":true},`
+        + `{"row":1,"column":5,"length":5,"face":"front","seam":true},`
+        + `{"row":2,"column":1,"length":3,"face":"front","seam":true}`,
+    )
+  })
+}
+
+test "a thread that never changes face is one float, as long as the strip" with scenarios {
+  with_server(() => {
+    down = copies("down", 10_000, "straight")
+    expect ask(repeating(floats_call("#. ##", 19_999, 2), [down]))
+      == floats_reply(`{"row":1,"column":1,"length":20000,"face":"front","seam":true}`, "")
+    expect ask(repeating(floats_call("#. ##", 20_000, 2), [down])) == floats_reply("", "")
   })
 }
 

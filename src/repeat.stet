@@ -12,6 +12,9 @@ pub const once = Copies { times: 1, way: :straight }
 // `down` repeats the rows, so it lengthens the warp. `across` does so for the columns and the weft.
 pub data Repeat { down: Copies = once, across: Copies = once }
 
+// With no repeat, the grid is the whole strip.
+pub fn Repeat.or_once(asked: Repeat?) -> Repeat { asked else Repeat {} }
+
 // The number of lines in the strip, for a grid of `size` lines. Mirrored copies share the line
 // where they turn.
 pub spec fn strip_size(copies: Copies, size: Int) -> Int {

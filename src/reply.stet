@@ -2,7 +2,7 @@
 // do.
 import json { Json }
 import ./brief { Brief }
-import ./floats { Float, FloatLimits, is_float }
+import ./floats { Float, FloatLimits, is_float, is_greatest_length, is_listed_at }
 import ./grid { Grid, columns_of, depicts }
 import ./repeat { Copies, Repeat, repeated }
 import ./setup { Setup, is_in_order_of_first_use, is_numbered_by_first_use, weaves }
@@ -128,78 +128,103 @@ pub fn Draft.of(id: Str, design: Grid, repeat: Repeat?) -> Draft {
   Draft { id, setup, strip }
 }
 
-// A float that's too long, which begins at this row and column.
-pub data LooseThread { row: Int, column: Int, length: Int, face: Face }
+// A float that's too long in the strip, at the grid's row and column where it begins. `seam` is
+// either true or left out.
+pub data LooseThread { row: Int, column: Int, length: Int, face: Face, seam: Bool? }
 
 pub type Face = front | back
 
-// A whole float down a column, which is on the front where the lengthwise thread passes over.
-spec fn is_warp_float(loose: LooseThread, design: Grid) -> Bool {
-  LooseThread { row, column, length, face } = loose
+// A float down a column, which is on the front where the lengthwise thread passes over.
+spec fn is_warp_float(loose: LooseThread, design: Grid, down: Copies) -> Bool {
+  LooseThread { row, column, face, .. } = loose
   1 <= column <= design.width
-    and is_float(columns_of(design)[column - 1], row - 1, row - 1 + length)
+    and begins_at(loose, columns_of(design)[column - 1], down, row - 1)
     and (face is :front) == design.rows[row - 1][column - 1]
 }
 
-// A whole float along a row, which is on the back where the lengthwise threads pass over.
-spec fn is_weft_float(loose: LooseThread, design: Grid) -> Bool {
-  LooseThread { row, column, length, face } = loose
+// A float along a row, which is on the back where the lengthwise threads pass over.
+spec fn is_weft_float(loose: LooseThread, design: Grid, across: Copies) -> Bool {
+  LooseThread { row, column, face, .. } = loose
   1 <= row <= design.height()
-    and is_float(design.rows[row - 1], column - 1, column - 1 + length)
+    and begins_at(loose, design.rows[row - 1], across, column - 1)
     and (face is :back) == design.rows[row - 1][column - 1]
 }
 
-spec fn has_no_repeat(threads: [LooseThread]) -> Bool {
+// It has the length of its longest copy, and has `seam` just if that isn't its length in the grid.
+spec fn begins_at(loose: LooseThread, cells: [Bool], copies: Copies, start: Int) -> Bool {
+  is_listed_at(cells, copies, start)
+    and is_greatest_length(cells, copies, start, loose.length)
+    and if is_float(cells, start, start + loose.length) {
+      loose.seam is none
+    } else {
+      loose.seam == true
+    }
+}
+
+spec fn has_no_duplicate(threads: [LooseThread]) -> Bool {
   every later in 0..threads.size {
     every earlier in 0..later { threads[earlier] != threads[later] }
   }
 }
 
 // The reply lists each float that's too long once, and no other.
-pub spec fn flags_loose_threads(reply: Floats, design: Grid, limits: FloatLimits) -> Bool {
-  has_no_repeat(reply.warp) and has_no_repeat(reply.weft) and every loose: LooseThread {
-    reply.warp.has(loose) == (is_warp_float(loose, design) and loose.length > limits.warp)
-      and reply.weft.has(loose) == (is_weft_float(loose, design) and loose.length > limits.weft)
+pub spec fn flags_loose_threads(
+  reply: Floats,
+  design: Grid,
+  limits: FloatLimits,
+  repeat: Repeat,
+) -> Bool {
+  has_no_duplicate(reply.warp) and has_no_duplicate(reply.weft) and every loose: LooseThread {
+    reply.warp.has(loose)
+        == (is_warp_float(loose, design, repeat.down) and loose.length > limits.warp)
+      and reply.weft.has(loose)
+        == (is_weft_float(loose, design, repeat.across) and loose.length > limits.weft)
   }
 }
 
-pub fn Floats.of(id: Str, design: Grid, limits: FloatLimits) -> Floats {
-  claim result.id == id and flags_loose_threads(result, design, limits)
+pub fn Floats.of(id: Str, design: Grid, limits: FloatLimits, repeat: Repeat) -> Floats {
+  claim result.id == id and flags_loose_threads(result, design, limits, repeat)
 
-  warp_floats = floats.longer_than(limits.warp, design.transposed())
+  warp_floats = floats.longer_than(limits.warp, design.transposed(), repeat.down)
   warp = warp_floats.map(float => LooseThread {
     row: float.start + 1,
     column: float.thread + 1,
-    length: float.end - float.start,
+    length: float.length,
     face: if design.rows[float.start][float.thread] { :front } else { :back },
+    seam: if float.is_joined { true } else { none },
   })
 
-  weft_floats = floats.longer_than(limits.weft, design)
+  weft_floats = floats.longer_than(limits.weft, design, repeat.across)
   weft = weft_floats.map(float => LooseThread {
     row: float.thread + 1,
     column: float.start + 1,
-    length: float.end - float.start,
+    length: float.length,
     face: if design.rows[float.thread][float.start] { :back } else { :front },
+    seam: if float.is_joined { true } else { none },
   })
 
   // None is missed, since each loose thread is one of the floats that were found.
   prove every loose: LooseThread {
-    if is_warp_float(loose, design) and loose.length > limits.warp { warp.has(loose) }
+    if is_warp_float(loose, design, repeat.down) and loose.length > limits.warp { warp.has(loose) }
   } by {
     prove warp_floats.has(Float {
       thread: loose.column - 1,
       start: loose.row - 1,
-      end: loose.row - 1 + loose.length,
+      length: loose.length,
+      is_joined: loose.seam is not none,
     })
   }
 
   prove every loose: LooseThread {
-    if is_weft_float(loose, design) and loose.length > limits.weft { weft.has(loose) }
+    if is_weft_float(loose, design, repeat.across) and loose.length > limits.weft {
+      weft.has(loose)
+    }
   } by {
     prove weft_floats.has(Float {
       thread: loose.row - 1,
       start: loose.column - 1,
-      end: loose.column - 1 + loose.length,
+      length: loose.length,
+      is_joined: loose.seam is not none,
     })
   }
 

@@ -1,5 +1,5 @@
 import random
-import ./samples { random_grid, random_repeat, whole_strip }
+import ./samples { laid_out, random_grid, random_repeat, whole_strip }
 
 // Walks along each thread of a picture, where `front` is the mark of a thread on the front. It
 // returns each long float as (thread, first cell, length, face), counting from 1.
@@ -22,11 +22,54 @@ test "loose threads are listed as walking along each thread finds them" (seed: u
   (height, width, density) = (rng.between(1, 20), rng.between(1, 20), rng.float())
   design = random_grid(edit rng, height, width, density)
   limits = FloatLimits { warp: rng.between(1, 5), weft: rng.between(1, 5) }
-  Floats { warp, weft, .. } = Floats.of("a", design, limits)
+  Floats { warp, weft, .. } = Floats.of("a", design, limits, Repeat {})
   expect warp.map(loose => (loose.column, loose.row, loose.length, loose.face))
     == long_runs(design.transposed().picture(), limits.warp, '#')
   expect weft.map(loose => (loose.row, loose.column, loose.length, loose.face))
     == long_runs(design.picture(), limits.weft, '.')
+  expect (warp + weft).all(loose => loose.seam is none)
+}
+
+// Weaves each thread in full, and lists its floats by the ticket's words. It returns each as
+// (thread, first cell, length, face, seam).
+fn strip_runs(
+  threads: [Text],
+  copies: Copies,
+  limit: Int,
+  front: u8,
+) -> List<(Int, Int, Int, Face, Bool?)> {
+  var found = List<(Int, Int, Int, Face, Bool?)>()
+  for thread, cells in threads {
+    var longest = List.filled(cells.size, 0), crosses_seam = false
+    for run in laid_out(cells.size, copies).chunks_by(line => cells[line]) {
+      crosses = copies.way is :straight and run[1..].has(0) and run[0] > 0
+      place = if crosses { run[0] } else { run.min() else panic("a run is empty") }
+      longest[place] = max(longest[place], run.size)
+      crosses_seam = crosses_seam or crosses
+    }
+
+    if crosses_seam { longest[0] = 0 }
+    for (_, first, alone, face) in long_runs([cells], 0, front) {
+      length = longest[first - 1]
+      seam: Bool? = if length > alone { true } else { none }
+      if length > limit { found.push((thread + 1, first, length, face, seam)) }
+    }
+  }
+
+  found
+}
+
+test "a repeat's loose threads are those of the whole strip, each listed once" {
+  var rng = random.new(each(0..1000))
+  (height, width, density) = (rng.between(1, 7), rng.between(1, 7), rng.float())
+  design = random_grid(edit rng, height, width, density)
+  repeat = random_repeat(edit rng, height, width)
+  limits = FloatLimits { warp: rng.between(1, 7), weft: rng.between(1, 7) }
+  Floats { warp, weft, .. } = Floats.of("a", design, limits, repeat)
+  expect warp.map(loose => (loose.column, loose.row, loose.length, loose.face, loose.seam))
+    == strip_runs(design.transposed().picture(), repeat.down, limits.warp, '#')
+  expect weft.map(loose => (loose.row, loose.column, loose.length, loose.face, loose.seam))
+    == strip_runs(design.picture(), repeat.across, limits.weft, '.')
 }
 
 test "a draft's strip is what drafting the whole strip gives" (seed: u32) {

@@ -16,7 +16,7 @@ pub type Request = draft(Draft) | floats(Floats) | fit(Fit) | cancel(Cancel)
 pub Request is Json { tag = :member("call") }
 
 pub data Draft { id: CallId, grid: List<Text>, repeat: Repeat? }
-pub data Floats { id: CallId, grid: List<Text>, max_float: FloatLimits }
+pub data Floats { id: CallId, grid: List<Text>, max_float: FloatLimits, repeat: Repeat? }
 
 pub data Fit {
   id: CallId,

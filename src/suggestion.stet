@@ -3,6 +3,7 @@
 import ./brief { Brief }
 import ./floats { is_held_down }
 import ./grid { Grid, columns_of }
+import ./repeat { Repeat }
 import ./setup { Setup, is_numbered_by_first_use, weaves }
 
 pub type Suggestion {
@@ -23,7 +24,7 @@ pub fn Suggestion.vet(brief: Brief, take cloth: Grid) -> Suggestion? {
 
   setup = Setup.derive(cloth)
   if setup.shafts() > brief.loom.shafts or setup.pedals() > brief.loom.pedals { return none }
-  if not brief.max_float.allow(cloth) { return none }
+  if not brief.max_float.allow(cloth, Repeat {}) { return none }
 
   changes = brief.design.differences(cloth)
   if changes.overlaps(brief.protected) { return none }

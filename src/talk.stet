@@ -5,6 +5,7 @@ import server/listener { Connection }
 import ./board { Board, Fits }
 import ./fitting
 import ./grid { Grid, depicts }
+import ./repeat { Repeat }
 import ./reply { Reply }
 import ./request { Refusal, Request, makes_call }
 
@@ -110,7 +111,8 @@ spec fn answers(response: Reply?, asked: Request) -> Bool {
         and reply.measures(sent.strip, sent.setup, call.repeat)
     }
     :floats(call) => response is some(:floats(sent)) and sent.id == call.id and any design: Grid {
-      depicts(call.grid, design) and reply.flags_loose_threads(sent, design, call.max_float)
+      depicts(call.grid, design)
+        and reply.flags_loose_threads(sent, design, call.max_float, Repeat.or_once(call.repeat))
     }
     :fit(_) | :cancel(_) => response is none
   }
@@ -128,7 +130,11 @@ fn answer(edit connection: Connection, line: [u8]) -> Reply? {
     if makes_call(line, asked) {
       match asked {
         :draft(call) => succeeds == request.is_valid_design(call.grid, call.repeat)
-        :floats(call) => if request.is_valid_grid(call.grid) { never fails Refusal }
+        :floats(call) => if request.is_valid_design(call.grid, call.repeat) {
+          never fails Refusal
+        } else {
+          fails
+        }
         :fit(call) => if request.is_valid_fit(call) { Fits.start called }
         :cancel(call) => cancel_fit(call.id) called
       }
@@ -156,9 +162,9 @@ fn answer(edit connection: Connection, line: [u8]) -> Reply? {
       return :draft(reply.Draft.of(call.id, design, call.repeat))
     }
     :floats(call) => {
-      design = request.read_grid("grid", call.grid)
+      design = request.read_design(call.grid, call.repeat)
       connection.reserve_memory(design.height() * design.width * float_reply_memory_per_cell)
-      return :floats(reply.Floats.of(call.id, design, call.max_float))
+      return :floats(reply.Floats.of(call.id, design, call.max_float, Repeat.or_once(call.repeat)))
     }
     :fit(call) => start_fit(call)
     :cancel(call) => cancel_fit(call.id)

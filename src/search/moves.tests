@@ -1,4 +1,5 @@
 import random { Rng }
+import ../repeat { once }
 import ../samples { random_setup }
 
 // The cost of a setup, worked out slowly from its cloth.
@@ -16,8 +17,8 @@ fn cost_of(setup: Setup, costs: Costs) -> Int {
 
 fn excess_of(cloth: Grid, limits: FloatLimits) -> Int {
   FloatLimits { warp, weft } = limits
-  floats.longer_than(warp, cloth.transposed()).sum(float => float.end - float.start - warp)
-    + floats.longer_than(weft, cloth).sum(float => float.end - float.start - weft)
+  floats.longer_than(warp, cloth.transposed(), once).sum(float => float.length - warp)
+    + floats.longer_than(weft, cloth, once).sum(float => float.length - weft)
 }
 
 fn random_case(seed: u32) -> (Setup, Costs) {

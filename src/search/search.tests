@@ -1,4 +1,5 @@
 import ../floats { FloatLimits }
+import ../repeat { once }
 import ../samples { drawn, fewest_possible, random_grid, random_setup, tiny_brief, unprotected }
 
 fn fewest_found(brief: Brief) -> Int? {
@@ -61,7 +62,7 @@ test "a cloth that fits is recovered from under stray marks" {
 }
 
 fn longest_float(threads: Grid) -> Int {
-  floats.longer_than(1, threads).map(float => float.end - float.start).max() else 1
+  floats.longer_than(1, threads, once).map(float => float.length).max() else 1
 }
 
 test "with nothing protected, two shafts and two pedals get a suggestion at once" (seed: u32) {
