@@ -120,5 +120,8 @@ fn run_round(take progress: Search, job: Job) -> (Search, Text?) {
   }
 
   found = progress.run_round(job.brief)
-  (progress, found.map(best => Reply.suggestion(Alteration.of(job.id, best)).line()))
+  (
+    progress,
+    found.map(best => Reply.suggestion(Alteration.of(job.id, best, job.brief.repeat)).line()),
+  )
 }

@@ -83,6 +83,7 @@ test "a bad repeat is refused, and the connection carries on" with scenarios {
   with_server(() => {
     expect_bad_repeats_refused(`{"id":"a","call":"draft","grid":["#."]}`)
     expect_bad_repeats_refused(floats_call("#.", 2, 2))
+    expect_bad_repeats_refused(motif_call("#.", "..", 2, 2, 2))
   })
 }
 
@@ -228,6 +229,34 @@ test "a fit says why it's impossible if it knows, and else that it found nothing
       == `{"reply":"done","id":"a","outcome":"impossible",`
         + `"reason":"the protected cells need a shaft for each of columns 1, 2, 4"}`
     expect ask(fit_call("a").replace(`"shafts":2`, `"shafts":1`)) == done("a", "none_found")
+  })
+}
+
+// The loom has `parts` shafts, and as many pedals.
+fn motif_call(rows: Str, protected: Str, warp: Int, weft: Int, parts: Int) -> Text {
+  fields = `"fit","protected":["ROWS"],"loom":{"shafts":N,"pedals":N}`
+  floats_call(rows, warp, weft).replace(
+    `"floats"`,
+    fields.replace("ROWS", protected.replace(" ", `","`)).replace("N", "{parts}"),
+  )
+}
+
+// Returns the suggestion's line.
+fn expect_unchanged(call: Str) -> Text {
+  [suggestion, ending] = send("designer", [call]) else panic("there should be one suggestion")
+  expect suggestion.contains(`"id":"a","changed":0,`) and ending == done("a", "found")
+  suggestion
+}
+
+test "a design whose strip meets the call comes back unchanged" with scenarios {
+  with_server(() => {
+    call = motif_call("#. .# #.", ".. .. ..", 1, 1, 2)
+    expect not expect_unchanged(call).contains("strip")
+    expect expect_unchanged(repeating(call, [copies("down", 2, "mirror")]))
+      .ends_with(`,"strip":{"rows":5,"columns":2,"heddles":[1,1],"changed":0}}`)
+    _ = expect_unchanged(repeating(call.replace(`"warp":1`, `"warp":2`), [
+      copies("down", 2, "straight"),
+    ]))
   })
 }
 

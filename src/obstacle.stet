@@ -29,7 +29,7 @@ fn listed(positions: [Size]) -> Text { positions.map(at => "{at + 1}").join(", "
 
 // The rows or columns that the obstacle names really are as its message says.
 pub spec fn is_true_of(obstacle: Obstacle, brief: Brief) -> Bool {
-  Brief { design, protected, max_float, loom } = brief
+  Brief { design, protected, max_float, loom, repeat: _ } = brief
   match obstacle {
     :loose_column(column) => column < design.width
       and protects_long_float(

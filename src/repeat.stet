@@ -1,5 +1,6 @@
 // How a grid is woven again and again to make a strip. The strip is never built, since it may be
 // 10,000 times as long and as wide. A line is a row or a column, and counts from 0.
+import ./grid { Grid }
 
 pub type Times = Int where 1 <= it <= 10_000
 pub type Way = straight | mirror
@@ -58,4 +59,21 @@ pub fn Copies.uses(self, size: Size, line: Size) -> Int {
   turns_at_start = if line == 0 { (@times - 1) / 2 } else { 0 }
   turns_at_end = if line == size - 1 { @times / 2 } else { 0 }
   @times - turns_at_start - turns_at_end
+}
+
+// How many of the strip's cells are marked.
+pub fn Repeat.marked_count(self, grid: Grid) -> Int {
+  claim result == repeated(grid.rows, @down).sum(row => repeated(row, @across).count(cell => cell))
+
+  var total = 0
+  for row, cells in grid.rows {
+    var in_row = 0
+    for column, is_marked in cells {
+      if is_marked { in_row += @across.uses(cells.size, column) }
+    }
+
+    total += @down.uses(grid.height(), row) * in_row
+  }
+
+  total
 }

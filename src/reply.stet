@@ -237,6 +237,7 @@ pub data Alteration {
   changes: List<Text>,
   grid: List<Text>,
   setup: Instructions,
+  strip: Strip?,
 }
 
 // What a weaver reads in the reply meets the brief.
@@ -250,6 +251,17 @@ pub spec fn honors(offer: Alteration, brief: Brief) -> Bool {
       and suggestion.keeps_motifs(brief, cloth)
       and suggestion.has_no_loose_thread(brief, cloth)
       and marks_every_change(offer, brief.design, cloth)
+      and measures(offer.strip, offer.setup, brief.repeat)
+      and counts_strip_changes(offer, brief.repeat)
+  }
+}
+
+// The strip's count is of all the marks in `changes`, once that's repeated in full.
+spec fn counts_strip_changes(offer: Alteration, repeat: Repeat?) -> Bool {
+  if repeat is some(Repeat { down, across }) {
+    offer.strip?.changed is some(changed)
+      and changed == repeated(offer.changes, down)
+        .sum(row => repeated(row.bytes, across).count(cell => cell == '#'))
   }
 }
 
@@ -265,10 +277,10 @@ spec fn marks_every_change(offer: Alteration, design: Grid, cloth: Grid) -> Bool
     }
 }
 
-pub fn Alteration.of(id: Str, found: Suggestion) -> Alteration {
+pub fn Alteration.of(id: Str, found: Suggestion, repeat: Repeat?) -> Alteration {
   claim result.id == id
   claim every brief: Brief {
-    if meets(found, brief) { honors(result, brief) }
+    if meets(found, brief) and brief.repeat == repeat { honors(result, brief) }
   }
 
   claim depicts(result.grid, found.grid) and produce(result.setup, found.grid)
@@ -276,11 +288,18 @@ pub fn Alteration.of(id: Str, found: Suggestion) -> Alteration {
   claim depicts(result.changes, found.changes) and result.changed == found.changed
   claim count_up_from_one(result.setup)
 
+  setup = Instructions.of(found.setup)
+  strip = repeat.map(asked => Strip {
+    ..Strip.of(setup, asked),
+    changed: asked.marked_count(found.changes),
+  })
+
   Alteration {
     id,
     changed: found.changed,
     changes: found.changes.picture(),
     grid: found.grid.picture(),
-    setup: Instructions.of(found.setup),
+    setup,
+    strip,
   }
 }

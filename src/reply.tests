@@ -1,5 +1,5 @@
 import random
-import ./samples { laid_out, random_grid, random_repeat, whole_strip }
+import ./samples { laid_out, random_grid, random_repeat, unprotected, whole_strip }
 
 // Walks along each thread of a picture, where `front` is the mark of a thread on the front. It
 // returns each long float as (thread, first cell, length, face), counting from 1.
@@ -85,4 +85,17 @@ test "a draft's strip is what drafting the whole strip gives" (seed: u32) {
     columns: whole.threading.size,
     heddles: List.filled_by(whole.shafts, at => whole.threading.count(shaft => shaft == at + 1)),
   }
+}
+
+test "a suggestion's strip is what altering the whole strip gives" (seed: u32) {
+  var rng = random.new(seed)
+  (height, width) = (rng.between(1, 6), rng.between(1, 6))
+  (design, cloth) =
+    (random_grid(edit rng, height, width, 0.5), random_grid(edit rng, height, width, 0.5))
+  repeat = random_repeat(edit rng, height, width)
+  found = Suggestion.vet(Brief { ..unprotected(design, 6, 6, 36), repeat }, cloth)
+    else panic("it was rejected")
+  measured = Draft.of("a", cloth, repeat).strip else panic("a draft has no strip")
+  changed = whole_strip(design, repeat).differences(whole_strip(cloth, repeat)).marked_count()
+  expect Alteration.of("a", found, repeat).strip == Strip { ..measured, changed }
 }

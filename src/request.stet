@@ -24,6 +24,7 @@ pub data Fit {
   protected: List<Text>?,
   max_float: FloatLimits,
   loom: Loom,
+  repeat: Repeat?,
 }
 
 // The id is that of the `fit` call to stop.
@@ -61,7 +62,7 @@ pub spec fn is_valid_grid(picture: [Text]) -> Bool {
     and picture.size * picture[0].size <= 262_144
 }
 
-pub fn read_grid(field: Str, picture: [Text]) -> Grid fails Refusal {
+fn read_grid(field: Str, picture: [Text]) -> Grid fails Refusal {
   claim succeeds == is_valid_grid(picture)
   claim if succeeds { depicts(picture, result) }
 
@@ -109,7 +110,7 @@ pub fn read_design(picture: [Text], repeat: Repeat?) -> Grid fails Refusal {
 }
 
 pub spec fn is_valid_fit(call: Fit) -> Bool {
-  is_valid_grid(call.grid)
+  is_valid_design(call.grid, call.repeat)
     and if call.protected is some(picture) {
       is_picture(picture)
         and picture.size == call.grid.size
@@ -122,6 +123,7 @@ pub spec fn asks_for(call: Fit, brief: Brief) -> Bool {
   depicts(call.grid, brief.design)
     and brief.max_float == call.max_float
     and brief.loom == call.loom
+    and brief.repeat == call.repeat
     and match call.protected {
       some(picture) => depicts(picture, brief.protected)
       none => is_blank(brief.protected)
@@ -132,7 +134,7 @@ pub fn Fit.read_brief(self) -> Brief fails Refusal {
   claim succeeds == is_valid_fit(self)
   claim if succeeds { asks_for(self, result) }
 
-  design = read_grid("grid", @grid)
+  design = read_design(@grid, @repeat)
   protected = match @protected {
     some(picture) => read_grid("protected", picture)
     none => Grid.filled_by(design.height(), design.width, (_, _) => false)
@@ -142,5 +144,5 @@ pub fn Fit.read_brief(self) -> Brief fails Refusal {
     fail Refusal { message: `"protected": must have as many rows and columns as "grid"` }
   }
 
-  Brief { design, protected, max_float: @max_float, loom: @loom }
+  Brief { design, protected, max_float: @max_float, loom: @loom, repeat: @repeat }
 }

@@ -3,7 +3,7 @@
 import ./brief { Brief }
 import ./floats { is_held_down }
 import ./grid { Grid, columns_of }
-import ./repeat { Repeat }
+import ./repeat { Repeat, repeated }
 import ./setup { Setup, is_numbered_by_first_use, weaves }
 
 pub type Suggestion {
@@ -24,7 +24,7 @@ pub fn Suggestion.vet(brief: Brief, take cloth: Grid) -> Suggestion? {
 
   setup = Setup.derive(cloth)
   if setup.shafts() > brief.loom.shafts or setup.pedals() > brief.loom.pedals { return none }
-  if not brief.max_float.allow(cloth, Repeat {}) { return none }
+  if not brief.max_float.allow(cloth, Repeat.or_once(brief.repeat)) { return none }
 
   changes = brief.design.differences(cloth)
   if changes.overlaps(brief.protected) { return none }
@@ -81,7 +81,11 @@ spec fn counts_every_change(design: Grid, suggestion: Suggestion) -> Bool {
     }
 }
 
+// Each of the strip's threads is one of the cloth's, repeated along its length.
 pub spec fn has_no_loose_thread(brief: Brief, cloth: Grid) -> Bool {
-  (every thread in columns_of(cloth) { is_held_down(thread, brief.max_float.warp) })
-    and (every thread in cloth.rows { is_held_down(thread, brief.max_float.weft) })
+  Repeat { down, across } = Repeat.or_once(brief.repeat)
+  (every thread in columns_of(cloth) { is_held_down(repeated(thread, down), brief.max_float.warp) })
+    and (every thread in cloth.rows {
+      is_held_down(repeated(thread, across), brief.max_float.weft)
+    })
 }

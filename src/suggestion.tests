@@ -1,4 +1,5 @@
 import ./floats { FloatLimits }
+import ./repeat { Copies }
 import ./samples { drawn, unprotected }
 
 const design = "###. .#.# #.#."
@@ -30,4 +31,14 @@ test "each direction has its own limit, even for a float that the designer drew"
   expect is_accepted(Brief { ..brief, max_float: FloatLimits { warp: 2, weft: 3 } }, design)
   expect not is_accepted(Brief { ..brief, max_float: FloatLimits { warp: 1, weft: 3 } }, design)
   expect not is_accepted(Brief { ..brief, max_float: FloatLimits { warp: 3, weft: 2 } }, design)
+}
+
+test "a cloth is judged with its seams" {
+  brief = unprotected(drawn(design), 2, 2, 1)
+  (straight, mirror) = (Copies { times: 2, way: :straight }, Copies { times: 2, way: :mirror })
+  expect not is_accepted(Brief { ..brief, repeat: Repeat { down: straight } }, plain_weave)
+  expect is_accepted(
+    Brief { ..brief, repeat: Repeat { down: mirror, across: straight } },
+    plain_weave,
+  )
 }
