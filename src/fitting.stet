@@ -61,15 +61,21 @@ fn stream_suggestions(job: Job) -> Done? {
   claim if result is some(done) { is_true_ending(done, job) }
   claim if result is some(done) { (done.outcome is :found) == (Fits.post called) }
   claim if result is some(done) and allows_plain_weave(job.brief) { done.outcome is :found }
+  claim if result is some(done) and obstacle.has_hopeless_repeat(job.brief) {
+    done.outcome is :impossible
+  }
+
   claim if result is some(done) and done.outcome is :impossible {
-    any found: Obstacle {
-      obstacle.is_true_of(found, job.brief) and done.reason == "{found}"
+    any found: List<Obstacle> {
+      not found.is_empty()
+        and (every one in found { obstacle.is_true_of(one, job.brief) })
+        and done.reason == obstacle.explain(found)
     }
   }
 
-  blocker = try in_turn(job, () => cores.compute(() => obstacle.find(job.brief)))
-  if blocker is some(found) {
-    return Done { id: job.id, outcome: :impossible, reason: "{found}" }
+  blockers = try in_turn(job, () => cores.compute(() => obstacle.find_all(job.brief)))
+  if not blockers.is_empty() {
+    return Done { id: job.id, outcome: :impossible, reason: obstacle.explain(blockers) }
   }
 
   var progress = Search.new()

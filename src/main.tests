@@ -260,6 +260,38 @@ test "a design whose strip meets the call comes back unchanged" with scenarios {
   })
 }
 
+fn reason_against(call: Str) -> Text {
+  answer = json.parse(ask(call))
+  expect answer.at("outcome").text() == "impossible"
+  answer.at("reason").text()
+}
+
+test "protected cells that join at a seam make a fit impossible" with scenarios {
+  with_server(() => {
+    call = motif_call("#. #. .# #.", "#. #. .. #.", 2, 2, 4)
+    _ = expect_unchanged(call)
+    expect reason_against(repeating(call, [copies("down", 2, "straight")]))
+      == "the protected cells in column 1 leave a thread loose"
+  })
+}
+
+test "a repeat that rules out every cloth is named, as well as any protected float" with scenarios {
+  with_server(() => {
+    down = `the repeat "down" leaves a thread loose in any cloth with this many rows`
+    odd = motif_call("#. .# #.", ".. .. ..", 1, 1, 2)
+    expect reason_against(repeating(odd, [copies("down", 2, "straight")])) == down
+
+    single = motif_call("# .", ". .", 3, 3, 2)
+    _ = expect_unchanged(repeating(single, [copies("across", 3, "straight")]))
+    expect reason_against(repeating(single, [copies("across", 4, "straight")]))
+      == `the repeat "across" leaves a thread loose in any cloth with this many columns`
+
+    expect reason_against(repeating(motif_call("#.", ".#", 3, 3, 2), [
+      copies("down", 4, "straight"),
+    ])) == "{down}; the protected cells in column 2 leave a thread loose"
+  })
+}
+
 test "a cancel ends a fit, and frees its id" with scenarios {
   with_server(() => {
     cancel = `{"id":"a","call":"cancel"}`

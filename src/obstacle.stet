@@ -3,11 +3,14 @@
 import ./brief { Brief }
 import ./floats { Length, is_held_down, stays_on_one_face }
 import ./grid { Grid, columns_of, is_blank }
+import ./repeat { Copies, Repeat, repeated }
 import ./setup { Setup }
 import ./suggestion { is_impossible, solves }
 
 // Rows and columns count from 0 here, and from 1 in the message.
 pub type Obstacle =
+  | loose_down
+  | loose_across
   | loose_column(Size)
   | loose_row(Size)
   | too_few_shafts(columns: List<Size>)
@@ -16,6 +19,9 @@ pub type Obstacle =
 pub Obstacle is Shown {
   fn text(self) -> Text {
     match self {
+      :loose_down => `the repeat "down" leaves a thread loose in any cloth with this many rows`
+      :loose_across =>
+        `the repeat "across" leaves a thread loose in any cloth with this many columns`
       :loose_column(column) => "the protected cells in column {column + 1} leave a thread loose"
       :loose_row(row) => "the protected cells in row {row + 1} leave a thread loose"
       :too_few_shafts(columns) =>
@@ -25,25 +31,47 @@ pub Obstacle is Shown {
   }
 }
 
+pub fn explain(obstacles: [Obstacle]) -> Text { obstacles.map(obstacle => "{obstacle}").join("; ") }
+
 fn listed(positions: [Size]) -> Text { positions.map(at => "{at + 1}").join(", ") }
 
 // The rows or columns that the obstacle names really are as its message says.
 pub spec fn is_true_of(obstacle: Obstacle, brief: Brief) -> Bool {
-  Brief { design, protected, max_float, loom, repeat: _ } = brief
+  Brief { design, protected, max_float, loom, repeat } = brief
+  Repeat { down, across } = Repeat.or_once(repeat)
   match obstacle {
+    :loose_down => is_hopeless(down, design.height(), max_float.warp)
+    :loose_across => is_hopeless(across, design.width, max_float.weft)
     :loose_column(column) => column < design.width
       and protects_long_float(
-        columns_of(design)[column],
-        columns_of(protected)[column],
+        repeated(columns_of(design)[column], down),
+        repeated(columns_of(protected)[column], down),
         max_float.warp,
       )
     :loose_row(row) => row < design.height()
-      and protects_long_float(design.rows[row], protected.rows[row], max_float.weft)
+      and protects_long_float(
+        repeated(design.rows[row], across),
+        repeated(protected.rows[row], across),
+        max_float.weft,
+      )
     :too_few_shafts(columns) => columns.size > loom.shafts
       and must_all_differ(columns_of(design), columns_of(protected), columns)
     :too_few_pedals(rows) =>
       rows.size > loom.pedals and must_all_differ(design.rows, protected.rows, rows)
   }
+}
+
+// The two kinds of repeat that rule out every cloth. A limit of 1 makes a thread change face at
+// every line, so after an odd number it meets its next copy on the same face. And on a single line,
+// it never changes face.
+pub spec fn is_hopeless(copies: Copies, lines: Int, limit: Int) -> Bool {
+  copies.way is :straight
+    and ((lines % 2 == 1 and copies.times > 1 and limit == 1)
+      or (lines == 1 and copies.times > limit))
+}
+
+pub spec fn has_hopeless_repeat(brief: Brief) -> Bool {
+  is_true_of(:loose_down, brief) or is_true_of(:loose_across, brief)
 }
 
 // The thread has a stretch of more than `limit` protected cells, all on one face.
@@ -68,20 +96,49 @@ spec fn must_all_differ(threads: [List<Bool>], protected: [List<Bool>], chosen: 
     }
 }
 
-pub fn find(brief: Brief) -> Obstacle? {
+// Returns each direction whose repeat is hopeless, and then the first trouble with the protected
+// cells.
+pub fn find_all(brief: Brief) -> List<Obstacle> {
+  claim every obstacle in result { is_true_of(obstacle, brief) }
+  claim result.is_empty() or is_impossible(brief)
+  claim result.has(:loose_down) == is_true_of(:loose_down, brief)
+  claim result.has(:loose_across) == is_true_of(:loose_across, brief)
+  claim if is_blank(brief.protected) { result.is_empty() == not has_hopeless_repeat(brief) }
+
+  Repeat { down, across } = Repeat.or_once(brief.repeat)
+  var found = List<Obstacle>()
+  if loosens_every_thread(down, brief.design.height(), brief.max_float.warp) {
+    found.push(:loose_down)
+  }
+
+  if loosens_every_thread(across, brief.design.width, brief.max_float.weft) {
+    found.push(:loose_across)
+  }
+
+  if find(brief) is some(obstacle) { found.push(obstacle) }
+  found
+}
+
+fn loosens_every_thread(copies: Copies, lines: Size, limit: Length) -> Bool {
+  if copies.way is :mirror or copies.times == 1 { return false }
+  if lines == 1 { copies.times > limit } else { lines % 2 == 1 and limit == 1 }
+}
+
+fn find(brief: Brief) -> Obstacle? {
   claim if result is some(obstacle) { is_true_of(obstacle, brief) and is_impossible(brief) } by {
     if result is some(obstacle) { makes_impossible(obstacle, brief) }
   }
 
   claim if is_blank(brief.protected) { result is none }
 
+  Repeat { down, across } = Repeat.or_once(brief.repeat)
   rows = threads_of(brief.design, brief.protected)
   columns = threads_of(brief.design.transposed(), brief.protected.transposed())
-  if columns.find_where(thread => is_loose(thread, brief.max_float.warp)) is some(column) {
+  if columns.find_where(thread => is_loose(thread, down, brief.max_float.warp)) is some(column) {
     return :loose_column(column)
   }
 
-  if rows.find_where(thread => is_loose(thread, brief.max_float.weft)) is some(row) {
+  if rows.find_where(thread => is_loose(thread, across, brief.max_float.weft)) is some(row) {
     return :loose_row(row)
   }
 
@@ -104,27 +161,15 @@ table cell_of(is_protected: Bool, is_over: Bool) -> Cell {
   true  | false => :under
 }
 
-// The cells `start..end` are all protected, and on one face.
-spec fn is_fixed_run(thread: [Cell], start: Int, end: Int) -> Bool {
-  0 <= start < end <= thread.size
-    and thread[start] != :free
-    and every at in start..end { thread[at] == thread[start] }
+// Says whether the protected cells alone make a float that's too long in the strip.
+fn is_loose(thread: [Cell], copies: Copies, limit: Length) -> Bool {
+  is_loose_on(:over, thread, copies, limit) or is_loose_on(:under, thread, copies, limit)
 }
 
-fn is_loose(thread: [Cell], limit: Length) -> Bool {
-  claim if result {
-    any start in 0..thread.size { is_fixed_run(thread, start, start + limit + 1) }
-  }
-
-  var start = 0
-  for at, cell in thread {
-    invariant 0 <= start <= at and every inside in start..at { thread[inside] == thread[start] }
-
-    if cell != thread[start] { start = at }
-    if cell != :free and at - start >= limit { return true }
-  }
-
-  false
+fn is_loose_on(face: Cell, thread: [Cell], copies: Copies, limit: Length) -> Bool {
+  if not thread.has(face) { return false }
+  is_fixed = thread.map(cell => cell == face)
+  floats.along_thread(limit, 0, is_fixed, copies).any(float => is_fixed[float.start])
 }
 
 spec fn all_clash(threads: [List<Cell>], chosen: [Size]) -> Bool {
@@ -188,6 +233,7 @@ proof fn rules_out(obstacle: Obstacle, brief: Brief, setup: Setup, cloth: Grid) 
   if solves(brief, setup, cloth) {
     Brief { design, protected, max_float, .. } = brief
     match obstacle {
+      :loose_down | :loose_across => {}
       :loose_column(column) => stays_loose(
         columns_of(design)[column],
         columns_of(protected)[column],

@@ -1,7 +1,11 @@
 import random
 import ./brief { Loom }
 import ./floats { FloatLimits }
-import ./samples { drawn, fewest_possible, random_grid, tiny_brief, unprotected }
+import ./repeat { Way }
+import ./samples {
+  drawn, fewest_possible, random_grid, random_repeat, tiny_brief, tiny_repeated_brief, unprotected,
+  whole_strip,
+}
 
 fn reason(brief: Brief, protected: Str) -> Text? {
   find(Brief { ..brief, protected: drawn(protected) }).map(found => "{found}")
@@ -23,12 +27,16 @@ test "motifs that need too many shafts or pedals are named" {
   expect reason(unprotected(design, 3, 3, 4), "##.# ##.# ##.#") is none
 }
 
-test "a brief that some cloth meets is never called impossible" (seed: u32, is_dense: Bool) {
-  sparse = tiny_brief(seed)
+test "a brief that some cloth meets is never called impossible" (
+  seed: u32,
+  is_dense: Bool,
+  repeats: Bool,
+) {
+  sparse = if repeats { tiny_repeated_brief(seed) } else { tiny_brief(seed) }
   everything = Grid.filled_by(sparse.design.height(), sparse.design.width, (_, _) => true)
   dense = Brief { ..sparse, protected: sparse.protected.differences(everything) }
   brief = if is_dense { dense } else { sparse }
-  if find(brief) is not none { expect fewest_possible(brief) is none }
+  if not find_all(brief).is_empty() { expect fewest_possible(brief) is none }
 }
 
 // Each row as a text, with '?' for a cell that may change.
@@ -81,5 +89,47 @@ test "a reason's words name threads that clash, and no protected float is missed
   } else {
     expect said.contains("shaft") == said.contains("column") and named.size > parts
     expect named.all(a => named.count(b => differ(a, b)) == named.size - 1)
+  }
+}
+
+test "a protected float is named just if it's too long in the strip" {
+  var rng = random.new(each(0..1000))
+  (height, width, density) = (rng.between(1, 6), rng.between(1, 6), rng.float())
+  repeat = random_repeat(edit rng, height, width)
+  brief = Brief {
+    design: random_grid(edit rng, height, width, 0.5),
+    protected: random_grid(edit rng, height, width, density),
+    max_float: FloatLimits { warp: rng.between(1, 9), weft: rng.between(1, 9) },
+    loom: Loom { shafts: 6, pedals: 6 },
+    repeat,
+  }
+
+  // The strip begins with the grid, so its first loose thread has the same number in both.
+  (design, protected) = (whole_strip(brief.design, repeat), whole_strip(brief.protected, repeat))
+  column = fixed_cells(design.transposed(), protected.transposed())
+    .find_where(thread => has_long_float(thread, brief.max_float.warp))
+  row = fixed_cells(design, protected)
+    .find_where(thread => has_long_float(thread, brief.max_float.weft))
+  expect find(brief)
+    == (column.map(at => Obstacle.loose_column(at)) else row.map(at => Obstacle.loose_row(at)))
+}
+
+test "a repeat is blamed just if no cloth could meet it" {
+  (lines, limit) = (each(1..6), each(1..4))
+  copies = Copies { times: each(1..5), way: each(Way.all) }
+  tall = Brief {
+    ..unprotected(Grid.filled_by(lines, 1, (_, _) => true), 2, 2, limit),
+    repeat: Repeat { down: copies },
+  }
+
+  wide = Brief {
+    ..unprotected(tall.design.transposed(), 2, 2, limit),
+    repeat: Repeat { across: copies },
+  }
+
+  if fewest_possible(tall) is none {
+    expect find_all(tall) == [:loose_down] and find_all(wide) == [:loose_across]
+  } else {
+    expect find_all(tall).is_empty() and find_all(wide).is_empty()
   }
 }

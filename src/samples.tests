@@ -74,10 +74,18 @@ pub fn tiny_brief(seed: Int) -> Brief {
   }
 }
 
+pub fn tiny_repeated_brief(seed: Int) -> Brief {
+  var rng = random.new(seed + 1)
+  brief = tiny_brief(seed)
+  Brief { ..brief, repeat: random_repeat(edit rng, brief.design.height(), brief.design.width) }
+}
+
 // Tries every cloth of a tiny brief. It's written from the spec, and shares no rule with the code.
 pub fn fewest_possible(brief: Brief) -> Int? {
   (height, width) = (brief.design.height(), brief.design.width)
   (design, protected) = (as_bits(brief.design), as_bits(brief.protected))
+  Repeat { down, across } = (brief.repeat else Repeat {})
+  (row_order, column_order) = (laid_out(height, down), laid_out(width, across))
   var fewest: Int? = none
   for changes in 0..1 << (height * width) {
     changed = changes.to_radix(2, 1).count("1")
@@ -85,8 +93,8 @@ pub fn fewest_possible(brief: Brief) -> Int? {
     cloth = design ^ changes
     rows = List.filled_by(height, y => List.filled_by(width, x => (cloth >> (y * width + x)) & 1))
     columns = List.filled_by(width, x => rows.map(row => row[x]))
-    if can_weave(columns, brief.loom.shafts, brief.max_float.warp)
-        and can_weave(rows, brief.loom.pedals, brief.max_float.weft) {
+    if can_weave(columns, row_order, brief.loom.shafts, brief.max_float.warp)
+        and can_weave(rows, column_order, brief.loom.pedals, brief.max_float.weft) {
       fewest = changed
     }
   }
@@ -100,9 +108,9 @@ fn as_bits(grid: Grid) -> Int {
   bits
 }
 
-fn can_weave(threads: [List<Int>], kinds: Int, max_float: Int) -> Bool {
+fn can_weave(threads: [List<Int>], order: [Int], kinds: Int, max_float: Int) -> Bool {
   Set.of(threads).size <= kinds and threads.all(thread => {
-    faces = thread.map(face => "{face}").join("")
+    faces = order.map(line => "{thread[line]}").join("")
     not faces.contains("0".repeat(max_float + 1)) and not faces.contains("1".repeat(max_float + 1))
   })
 }

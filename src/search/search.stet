@@ -5,6 +5,7 @@ import random { Rng }
 import ../brief { Brief }
 import ../floats { is_held_down }
 import ../grid { Grid, columns_of, is_blank }
+import ../obstacle { has_hopeless_repeat }
 import ../setup { Setup, weaves }
 import ../suggestion { Suggestion, meets, solves }
 import ./polish { Trial, polish }
@@ -33,7 +34,10 @@ pub fn Search.is_finished(self) -> Bool { @rounds >= max_rounds or @fewest_chang
 
 // Such a brief always gets a suggestion.
 pub spec fn allows_plain_weave(brief: Brief) -> Bool {
-  is_blank(brief.protected) and brief.loom.shafts >= 2 and brief.loom.pedals >= 2
+  is_blank(brief.protected)
+    and brief.loom.shafts >= 2
+    and brief.loom.pedals >= 2
+    and not has_hopeless_repeat(brief)
 }
 
 // Returns a suggestion if this round found one with fewer changes than any before it.
