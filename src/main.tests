@@ -260,6 +260,24 @@ test "a design whose strip meets the call comes back unchanged" with scenarios {
   })
 }
 
+test "a fit mends a seam, and counts its changes in the whole strip" with scenarios {
+  with_server(() => {
+    call = motif_call(".##. #.#. ##.# ..#.", "#### .... .... ....", 2, 2, 4)
+    expect not expect_unchanged(call).contains("strip")
+
+    replies = send("designer", [
+      repeating(call, [copies("down", 3, "straight"), copies("across", 2, "mirror")]),
+    ])
+    expect replies.last_items(2) == [
+      `{"reply":"suggestion","id":"a","changed":2,"changes":["....","..##","....","...."],`
+        + `"grid":[".##.","#..#","##.#","..#."],"setup":{"shafts":3,"pedals":4,`
+        + `"threading":[1,2,3,1],"tie_up":[".##","#..","##.","..#"],"pedal_order":[1,2,3,4]},`
+        + `"strip":{"rows":12,"columns":7,"heddles":[3,2,2],"changed":9}}`,
+      done("a", "found"),
+    ]
+  })
+}
+
 fn reason_against(call: Str) -> Text {
   answer = json.parse(ask(call))
   expect answer.at("outcome").text() == "impossible"

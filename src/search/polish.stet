@@ -2,6 +2,7 @@
 // rises, and the moves go on.
 import random { Rng }
 import ../brief { Brief }
+import ../repeat { Repeat }
 import ../setup { Setup }
 import ./moves { Costs }
 
@@ -27,7 +28,7 @@ pub fn polish(brief: Brief, take rough: Setup, edit rng: Rng) -> Trial {
   loop {
     sweeps += settle(edit setup, costs)
     changes = brief.design.differences(setup.weave())
-    excess = moves.total_excess(setup, brief.max_float)
+    excess = moves.total_excess(setup, costs.max_float, costs.repeat)
     if excess > 0 { costs.float_penalty *= price_factor }
 
     var faults = excess
@@ -58,7 +59,12 @@ fn opening_costs(brief: Brief, edit rng: Rng) -> Costs {
       if brief.design.rows[row][column] { -cost } else { cost }
     }),
   )
-  Costs { lifting, max_float: brief.max_float, float_penalty: 1 << rng.between(1, 6) }
+  Costs {
+    lifting,
+    max_float: brief.max_float,
+    repeat: Repeat.or_once(brief.repeat),
+    float_penalty: 1 << rng.between(1, 6),
+  }
 }
 
 // Returns the number of sweeps.

@@ -1,6 +1,9 @@
 import ../floats { FloatLimits }
-import ../repeat { once }
-import ../samples { drawn, fewest_possible, random_grid, random_setup, tiny_brief, unprotected }
+import ../repeat { Repeat, once }
+import ../samples {
+  drawn, fewest_possible, random_grid, random_repeat, random_setup, tiny_brief, tiny_repeated_brief,
+  unprotected,
+}
 
 fn fewest_found(brief: Brief) -> Int? {
   var search = Search.new()
@@ -35,10 +38,17 @@ test "odd briefs" {
   expect fewest_found(unprotected(drawn("#.# .##"), 1, 1, Int.max_value())) == 2
 }
 
-// The search isn't exact, so these two use fixed seeds. They guard its quality against later edits.
+// The search isn't exact, so these three use fixed seeds. They guard its quality against later
+// edits.
 test "on tiny designs, it does as well as trying every cloth" {
   set_time_limit(120s)
   brief = tiny_brief(each(0..60))
+  expect fewest_found(brief) == fewest_possible(brief)
+}
+
+test "on tiny repeats, it does as well as trying every cloth" {
+  set_time_limit(120s)
+  brief = tiny_repeated_brief(each(0..60))
   expect fewest_found(brief) == fewest_possible(brief)
 }
 
@@ -71,4 +81,16 @@ test "with nothing protected, two shafts and two pedals get a suggestion at once
   brief = unprotected(random_grid(edit rng, height, width, 0.7), 2, 2, rng.between(1, 3))
   var search = Search.new()
   expect search.run_round(brief) is not none
+}
+
+test "so does a repeat, unless it rules out every cloth" (seed: u32) {
+  var rng = random.new(seed)
+  (height, width) = (rng.between(1, 8), rng.between(1, 8))
+  brief = Brief {
+    ..unprotected(random_grid(edit rng, height, width, 0.7), 2, 2, rng.between(1, 3)),
+    repeat: random_repeat(edit rng, height, width),
+  }
+
+  var search = Search.new()
+  expect (search.run_round(brief) is none) == not obstacle.find_all(brief).is_empty()
 }
