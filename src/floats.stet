@@ -93,7 +93,7 @@ pub fn longer_than(limit: Length, threads: Grid, copies: Copies) -> List<Float> 
   found
 }
 
-pub fn along_thread(limit: Length, thread: Size, cells: [Bool], copies: Copies) -> List<Float> {
+fn along_thread(limit: Length, thread: Size, cells: [Bool], copies: Copies) -> List<Float> {
   claim every float: Float {
     result.has(float) == (float.thread == thread and is_too_long(float, cells, copies, limit))
   }

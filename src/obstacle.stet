@@ -161,15 +161,35 @@ table cell_of(is_protected: Bool, is_over: Bool) -> Cell {
   true  | false => :under
 }
 
-// Says whether the protected cells alone make a float that's too long in the strip.
-fn is_loose(thread: [Cell], copies: Copies, limit: Length) -> Bool {
-  is_loose_on(:over, thread, copies, limit) or is_loose_on(:under, thread, copies, limit)
+// The cells `start..end` are all protected, and on one face.
+spec fn is_fixed_run(thread: [Cell], start: Int, end: Int) -> Bool {
+  0 <= start < end <= thread.size
+    and thread[start] != :free
+    and every at in start..end { thread[at] == thread[start] }
 }
 
-fn is_loose_on(face: Cell, thread: [Cell], copies: Copies, limit: Length) -> Bool {
-  if not thread.has(face) { return false }
-  is_fixed = thread.map(cell => cell == face)
-  floats.along_thread(limit, 0, is_fixed, copies).any(float => is_fixed[float.start])
+// Says whether the protected cells alone make a float that's too long in the strip.
+fn is_loose(thread: [Cell], copies: Copies, limit: Length) -> Bool {
+  require thread.size > 0
+  spec strip = repeated(thread, copies)
+  claim if result {
+    any start in 0..strip.size { is_fixed_run(strip, start, start + limit + 1) }
+  }
+
+  // Three copies have a seam of each kind, and only a float that never ends is longer with more.
+  span = copies.span(thread.size)
+  var start = 0, face = thread[0]
+  for at in 0..min(span, 3 * thread.size) {
+    invariant 0 <= start <= at and face == strip[start]
+    invariant every inside in start..at { strip[inside] == face }
+
+    cell = thread[copies.line_at(thread.size, at)]
+    if cell != face { start = at }
+    face = cell
+    if at - start >= limit and cell != :free { return true }
+  }
+
+  start == 0 and face != :free and span > limit
 }
 
 spec fn all_clash(threads: [List<Cell>], chosen: [Size]) -> Bool {

@@ -51,6 +51,16 @@ pub fn Copies.span(self, size: Size) -> Int {
   if size > 0 and @way is :mirror { @times * (size - 1) + 1 } else { @times * size }
 }
 
+pub inline fn Copies.line_at(self, size: Size, at: Size) -> Size {
+  claim result == source(self, size, at)
+
+  if at < size { return at }
+  if size <= 1 { return 0 }
+  if @way is :straight { return at % size }
+  step = at % (2 * (size - 1))
+  min(step, 2 * (size - 1) - step)
+}
+
 // How many of the strip's lines are copies of this one.
 pub fn Copies.uses(self, size: Size, line: Size) -> Int {
   require line < size
