@@ -11,7 +11,8 @@ import tasks
 import unix
 
 data Setup { threading: List<Int>, tie_up: List<Text>, pedal_order: List<Int> }
-data Float { row: Int, column: Int, length: Int, face: Text }
+data Float { row: Int, column: Int, length: Int, face: Text, seam: Bool? = none }
+data Strip { rows: Int, columns: Int, heddles: List<Int>, changed: Int? }
 
 // The fields of every kind of reply.
 data Reply is Json {
@@ -20,6 +21,7 @@ data Reply is Json {
   outcome: Text?,
   message: Text?,
   setup: Setup?,
+  strip: Strip?,
   changed: Int?,
   changes: List<Text> = [],
   grid: List<Text> = [],
@@ -29,6 +31,8 @@ data Reply is Json {
 
 data Loom { shafts: Int, pedals: Int }
 data Limits { warp: Int, weft: Int }
+data Copies { times: Int, way: Text }
+data Repeat { down: Copies, across: Copies }
 
 data Call is Json {
   id: Text,
@@ -37,6 +41,7 @@ data Call is Json {
   protected: List<Text>? = none,
   max_float: Limits? = none,
   loom: Loom? = none,
+  repeat: Repeat? = none,
 }
 
 type Client { socket: net.Conn, lines: streams.LineReader }
@@ -122,7 +127,70 @@ fn check_largest_quick_calls(port: net.Port) {
   )
 }
 
-// Fits the largest strip, of twill diamonds with protected centers, to three looms at once.
+const longest_repeat = Repeat {
+  down: Copies { times: 10_000, way: "straight" },
+  across: Copies { times: 10_000, way: "mirror" },
+}
+
+// How often each of the grid's lines is woven, found by going through every copy.
+fn uses(lines: Int, copies: Copies) -> List<Int> {
+  var counts = List.filled(lines, 1)
+  for nth in 2..=copies.times {
+    turning_line = if nth % 2 == 0 { lines - 1 } else { 0 }
+    for line in 0..lines {
+      if copies.way == "straight" or line != turning_line { counts[line] += 1 }
+    }
+  }
+
+  counts
+}
+
+fn check_strip(repeat: Repeat, reply: Reply) {
+  setup = reply.setup else panic("a reply has no setup")
+  (rows, columns) =
+    (uses(setup.pedal_order.size, repeat.down), uses(setup.threading.size, repeat.across))
+  var heddles = List.filled(setup.tie_up[0].size, 0), total = 0
+  for x, shaft in setup.threading { heddles[shaft - 1] += columns[x] }
+  for y, marks in reply.changes {
+    for x, mark in marks.bytes {
+      if mark == '#' { total += rows[y] * columns[x] }
+    }
+  }
+
+  counted = Strip {
+    rows: rows.sum(),
+    columns: columns.sum(),
+    heddles,
+    changed: reply.changed.map(_ => total),
+  }
+
+  ensure(reply.strip == counted, "a strip is miscounted")
+}
+
+// Each of these strips has trillions of cells.
+fn check_largest_repeats(port: net.Port) {
+  var client = Client.new(port)
+  for design in [noise(4096, 64), noise(64, 4096)] {
+    client.send(Call { id: "a", call: "draft", grid: design, repeat: longest_repeat })
+    check_strip(longest_repeat, client.receive())
+  }
+
+  // A basket weave's straight seam joins nothing, and its mirror lengthens each row's outer floats.
+  client.send(Call { ..densest_floats(), repeat: longest_repeat })
+  Reply { warp, weft, .. } = client.receive()
+  ensure(warp.size == 512 * 256 and weft.size == 512 * 256, "floats are missing")
+  ensure(warp.all(float => float.length == 2 and float.seam is none), "a warp float is wrong")
+  for float in weft {
+    turns = float.column is 1 | 511
+    ensure(
+      float.length == (if turns { 3 } else { 2 }) and (float.seam == true) == turns,
+      "a weft float is wrong",
+    )
+  }
+}
+
+// Fits the largest grid, of twill diamonds with protected centers, to three looms at once. The
+// first loom also gets it as the longest repeat.
 fn check_largest_fits(port: net.Port) {
   distance = List.filled_by(64, at => (at - 32).abs())
   design =
@@ -140,6 +208,10 @@ fn check_largest_fits(port: net.Port) {
     client.send(call)
     running[call.id] = call
   }
+
+  repeated = Call { ..running["8"], id: "repeat", repeat: longest_repeat }
+  client.send(repeated)
+  running[repeated.id] = repeated
 
   while not running.is_empty() {
     reply = client.receive()
@@ -178,6 +250,18 @@ fn check_suggestion(call: Call, reply: Reply) {
 
   columns = draw(width, height, (x, y) => cloth[y][x] == '#')
   ensure(are_tight(columns, limits.warp) and are_tight(cloth, limits.weft), "a thread is loose")
+
+  repeat = call.repeat else return ensure(reply.strip is none, "a lone grid has a strip")
+  check_strip(repeat, reply)
+  warp = columns.map(thread => first_copies(thread, repeat.down))
+  weft = cloth.map(thread => first_copies(thread, repeat.across))
+  ensure(are_tight(warp, limits.warp) and are_tight(weft, limits.weft), "a seam is loose")
+}
+
+// Three copies show every seam, as long as the limit is shorter than the thread.
+fn first_copies(thread: Str, copies: Copies) -> Text {
+  if copies.way == "straight" { return thread.repeat(3) }
+  "{thread}{thread.bytes.reversed()[1..].utf8_lossy()}{thread[1..]}"
 }
 
 fn are_tight(threads: [Text], limit: Int) -> Bool {
@@ -355,6 +439,7 @@ fn main() {
 
   server = start_server(port)
   check_largest_quick_calls(port)
+  check_largest_repeats(port)
   check_largest_fits(port)
   check_fits_on_a_busy_server(port)
   check_largest_batch(port)
