@@ -1,7 +1,12 @@
 // A float is a stretch where a thread stays on one face of the cloth. A long one lies loose, and
 // snags.
+part proofs/floats
+
 import ./grid { Grid, columns_of }
-import ./repeat { Copies, Repeat, repeated, source, strip_size }
+import ./repeat {
+  Copies, Repeat, around, counted_from, first_copy, next_copies, next_line, once, past_seam,
+  repeated, source, strip_size,
+}
 
 // The most cells that a float may cross.
 pub type Length = Int where it >= 1
@@ -50,6 +55,7 @@ pub spec fn lies_over(cells: [Bool], copies: Copies, line: Int, start: Int, end:
 
 // Of the strip's floats that lie over a copy of this cell, the longest has this length.
 pub spec fn is_greatest_length(cells: [Bool], copies: Copies, line: Int, length: Int) -> Bool {
+  opaque
   size = strip_size(copies, cells.size)
   (any start in 0..size { lies_over(cells, copies, line, start, start + length) })
     and every start in 0..size {
@@ -115,6 +121,21 @@ fn along_thread(limit: Length, thread: Size, cells: [Bool], copies: Copies) -> L
 
     end = at + 1
     if end < cells.size and cells[end] == cell { continue }
+    prove is_float(cells, start, end)
+    prove every inside in start + 1..end { not is_listed_at(cells, copies, inside) }
+    prove every length: Int {
+      if is_listed_at(cells, copies, start) {
+        is_greatest_length(cells, copies, start, length)
+          == (length == joined_length(cells, copies, start, end))
+      }
+    } by {
+      if is_listed_at(cells, copies, start) { greatest_length(cells, copies, start, end, length) }
+    }
+
+    prove every length: Int {
+      is_float(cells, start, start + length) == (length == end - start)
+    }
+
     if listed_length(cells, copies, start, end) is some(length) and length > limit {
       found.push(Float { thread, start, length, is_joined: length > end - start })
     }
@@ -128,6 +149,12 @@ fn along_thread(limit: Length, thread: Size, cells: [Bool], copies: Copies) -> L
 // The length in the strip of the grid's float `start..end`, or none if it's a piece of a float
 // that's listed at the grid's end.
 fn listed_length(cells: [Bool], copies: Copies, start: Size, end: Size) -> Int? {
+  proved require is_float(cells, start, end)
+  claim (result is not none) == is_listed_at(cells, copies, start)
+  claim if result is some(length) {
+    length == joined_length(cells, copies, start, end) and length >= end - start
+  }
+
   (is_first, is_last, length) = (start == 0, end == cells.size, end - start)
   if copies.times == 1 or not (is_first or is_last) { return length }
   if is_first and is_last { return copies.span(cells.size) }
@@ -150,6 +177,15 @@ pub spec fn is_held_down(cells: [Bool], limit: Int) -> Bool {
   }
 }
 
+// The two kinds of repeat that rule out every cloth. A limit of 1 makes a thread change face at
+// every line, so after an odd number it meets its next copy on the same face. And on a single line,
+// it never changes face.
+pub spec fn is_hopeless(copies: Copies, lines: Int, limit: Int) -> Bool {
+  copies.way is :straight
+    and ((lines % 2 == 1 and copies.times > 1 and limit == 1)
+      or (lines == 1 and copies.times > limit))
+}
+
 pub fn FloatLimits.allow(self, cloth: Grid, repeat: Repeat) -> Bool {
   claim result
     == ((every thread in columns_of(cloth) { is_held_down(repeated(thread, repeat.down), @warp) })
@@ -162,5 +198,23 @@ pub fn FloatLimits.allow(self, cloth: Grid, repeat: Repeat) -> Bool {
 fn are_held_down(threads: Grid, copies: Copies, limit: Length) -> Bool {
   claim result == every cells in threads.rows { is_held_down(repeated(cells, copies), limit) }
 
-  longer_than(limit, threads, copies).is_empty()
+  found = longer_than(limit, threads, copies)
+  if found.first() is some(float) {
+    prove found.has(float) and not is_held_down(repeated(threads.rows[float.thread], copies), limit)
+    return false
+  }
+
+  prove every thread, cells in threads.rows {
+    every start in 0..strip_size(copies, cells.size) {
+      every end in start + 1..=strip_size(copies, cells.size) {
+        if stays_on_one_face(repeated(cells, copies), start, end) { end - start <= limit }
+      }
+    }
+  } by {
+    if stays_on_one_face(repeated(cells, copies), start, end) and end - start > limit {
+      is_told(thread, cells, copies, limit, start, end)
+    }
+  }
+
+  true
 }

@@ -1,5 +1,3 @@
-import ./repeat { once }
-
 test "a float at the limit is allowed, and a longer one is reported once, whole" {
   threads = Grid.parse(["###....#", "#.#.#.#.", "########"])
   expect longer_than(3, threads, once) == [

@@ -1,9 +1,9 @@
 // Spots briefs that no cloth can meet, so that the designer learns at once what to give up. It
 // doesn't spot them all.
 import ./brief { Brief }
-import ./floats { Length, is_held_down, stays_on_one_face }
+import ./floats { Length, is_held_down, is_hopeless, stays_hopeless, stays_on_one_face }
 import ./grid { Grid, columns_of, is_blank }
-import ./repeat { Copies, Repeat, repeated }
+import ./repeat { Copies, Repeat, first_copy, repeated }
 import ./setup { Setup }
 import ./suggestion { is_impossible, solves }
 
@@ -61,15 +61,6 @@ pub spec fn is_true_of(obstacle: Obstacle, brief: Brief) -> Bool {
   }
 }
 
-// The two kinds of repeat that rule out every cloth. A limit of 1 makes a thread change face at
-// every line, so after an odd number it meets its next copy on the same face. And on a single line,
-// it never changes face.
-pub spec fn is_hopeless(copies: Copies, lines: Int, limit: Int) -> Bool {
-  copies.way is :straight
-    and ((lines % 2 == 1 and copies.times > 1 and limit == 1)
-      or (lines == 1 and copies.times > limit))
-}
-
 pub spec fn has_hopeless_repeat(brief: Brief) -> Bool {
   is_true_of(:loose_down, brief) or is_true_of(:loose_across, brief)
 }
@@ -100,7 +91,10 @@ spec fn must_all_differ(threads: [List<Bool>], protected: [List<Bool>], chosen: 
 // cells.
 pub fn find_all(brief: Brief) -> List<Obstacle> {
   claim every obstacle in result { is_true_of(obstacle, brief) }
-  claim result.is_empty() or is_impossible(brief)
+  claim result.is_empty() or is_impossible(brief) by {
+    if result.first() is some(obstacle) { makes_impossible(obstacle, brief) }
+  }
+
   claim result.has(:loose_down) == is_true_of(:loose_down, brief)
   claim result.has(:loose_across) == is_true_of(:loose_across, brief)
   claim if is_blank(brief.protected) { result.is_empty() == not has_hopeless_repeat(brief) }
@@ -125,20 +119,31 @@ fn loosens_every_thread(copies: Copies, lines: Size, limit: Length) -> Bool {
 }
 
 fn find(brief: Brief) -> Obstacle? {
-  claim if result is some(obstacle) { is_true_of(obstacle, brief) and is_impossible(brief) } by {
-    if result is some(obstacle) { makes_impossible(obstacle, brief) }
-  }
-
+  claim if result is some(obstacle) { is_true_of(obstacle, brief) }
   claim if is_blank(brief.protected) { result is none }
 
   Repeat { down, across } = Repeat.or_once(brief.repeat)
   rows = threads_of(brief.design, brief.protected)
   columns = threads_of(brief.design.transposed(), brief.protected.transposed())
   if columns.find_where(thread => is_loose(thread, down, brief.max_float.warp)) is some(column) {
+    proof protects_run(
+      columns_of(brief.design)[column],
+      columns_of(brief.protected)[column],
+      columns[column],
+      down,
+      brief.max_float.warp,
+    )
     return :loose_column(column)
   }
 
   if rows.find_where(thread => is_loose(thread, across, brief.max_float.weft)) is some(row) {
+    proof protects_run(
+      brief.design.rows[row],
+      brief.protected.rows[row],
+      rows[row],
+      across,
+      brief.max_float.weft,
+    )
     return :loose_row(row)
   }
 
@@ -189,7 +194,39 @@ fn is_loose(thread: [Cell], copies: Copies, limit: Length) -> Bool {
     if at - start >= limit and cell != :free { return true }
   }
 
+  prove if start == 0 and face != :free and span > limit { is_fixed_run(strip, 0, limit + 1) } by {
+    first_copy(copies, thread.size)
+    prove every at, cell in thread { cell == strip[at] and cell == face }
+  }
+
   start == 0 and face != :free and span > limit
+}
+
+proof fn protects_run(
+  drawn: [Bool],
+  protected: [Bool],
+  thread: [Cell],
+  copies: Copies,
+  limit: Length,
+) {
+  require drawn.size == thread.size, protected.size == thread.size
+  require every at, cell in thread { cell == cell_of(protected[at], drawn[at]) }
+
+  spec strip = repeated(thread, copies)
+
+  require any start in 0..strip.size { is_fixed_run(strip, start, start + limit + 1) }
+
+  spec (cells, marks) = (repeated(drawn, copies), repeated(protected, copies))
+  claim protects_long_float(cells, marks, limit)
+  claim protected.has(true)
+
+  prove every at, cell in strip { cell == cell_of(marks[at], cells[at]) }
+  prove every start in 0..strip.size {
+    if is_fixed_run(strip, start, start + limit + 1) {
+      stays_on_one_face(cells, start, start + limit + 1)
+        and every at in start..=start + limit { marks.get(at) == true }
+    }
+  }
 }
 
 spec fn all_clash(threads: [List<Cell>], chosen: [Size]) -> Bool {
@@ -252,16 +289,22 @@ proof fn rules_out(obstacle: Obstacle, brief: Brief, setup: Setup, cloth: Grid) 
 
   if solves(brief, setup, cloth) {
     Brief { design, protected, max_float, .. } = brief
+    Repeat { down, across } = Repeat.or_once(brief.repeat)
     match obstacle {
-      :loose_down | :loose_across => {}
+      :loose_down => stays_hopeless(columns_of(cloth)[0], down, max_float.warp)
+      :loose_across => stays_hopeless(cloth.rows[0], across, max_float.weft)
       :loose_column(column) => stays_loose(
-        columns_of(design)[column],
-        columns_of(protected)[column],
-        columns_of(cloth)[column],
+        repeated(columns_of(design)[column], down),
+        repeated(columns_of(protected)[column], down),
+        repeated(columns_of(cloth)[column], down),
         max_float.warp,
       )
-      :loose_row(row) =>
-        stays_loose(design.rows[row], protected.rows[row], cloth.rows[row], max_float.weft)
+      :loose_row(row) => stays_loose(
+        repeated(design.rows[row], across),
+        repeated(protected.rows[row], across),
+        repeated(cloth.rows[row], across),
+        max_float.weft,
+      )
       :too_few_shafts(columns) =>
         pigeonhole_in_range(columns, column => setup.threading[column], 0, setup.shafts())
       :too_few_pedals(rows) =>

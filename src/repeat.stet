@@ -1,5 +1,7 @@
 // How a grid is woven again and again to make a strip. The strip is never built, since it may be
 // 10,000 times as long and as wide. A line is a row or a column, and counts from 0.
+part proofs/repeat
+
 import ./grid { Grid }
 
 pub type Times = Int where 1 <= it <= 10_000
@@ -14,7 +16,15 @@ pub const once = Copies { times: 1, way: :straight }
 pub data Repeat { down: Copies = once, across: Copies = once }
 
 // With no repeat, the grid is the whole strip.
-pub fn Repeat.or_once(asked: Repeat?) -> Repeat { asked else Repeat {} }
+pub fn Repeat.or_once(asked: Repeat?) -> Repeat {
+  claim if asked is none {
+    result.down.times == 1 and result.across.times == 1
+  } else {
+    result == asked
+  }
+
+  asked else Repeat {}
+}
 
 // The number of lines in the strip, for a grid of `size` lines. Mirrored copies share the line
 // where they turn.
@@ -62,8 +72,13 @@ pub inline fn Copies.line_at(self, size: Size, at: Size) -> Size {
 }
 
 // How many of the strip's lines are copies of this one.
+pub spec fn times_woven(copies: Copies, size: Int, line: Int) -> Int {
+  uses_before(copies, size, line, strip_size(copies, size))
+}
+
 pub fn Copies.uses(self, size: Size, line: Size) -> Int {
   require line < size
+  claim result == times_woven(self, size, line) by { all_uses(self, size, line) }
 
   if @way is :straight { return @times }
   turns_at_start = if line == 0 { (@times - 1) / 2 } else { 0 }
@@ -77,13 +92,29 @@ pub fn Repeat.marked_count(self, grid: Grid) -> Int {
 
   var total = 0
   for row, cells in grid.rows {
-    var in_row = 0
-    for column, is_marked in cells {
-      if is_marked { in_row += @across.uses(cells.size, column) }
-    }
+    invariant total == range_list(0, row).sum(
+      line => times_woven(@down, grid.height(), line)
+        * repeated(grid.rows[line], @across).count(cell => cell)
+    )
 
-    total += @down.uses(grid.height(), row) * in_row
+    total += @down.uses(grid.height(), row) * @across.marked_count(cells)
   }
 
+  proof sum_over_strip(grid.rows, @down, row => repeated(row, @across).count(cell => cell))
+  total
+}
+
+fn Copies.marked_count(self, cells: [Bool]) -> Int {
+  claim result == repeated(cells, self).count(cell => cell)
+
+  var total = 0
+  for at, is_marked in cells {
+    invariant total == range_list(0, at)
+      .sum(line => if cells[line] { times_woven(self, cells.size, line) } else { 0 })
+
+    if is_marked { total += @uses(cells.size, at) }
+  }
+
+  proof count_over_strip(cells, self, cell => cell)
   total
 }

@@ -4,7 +4,7 @@ import json { Json }
 import ./brief { Brief }
 import ./floats { Float, FloatLimits, is_float, is_greatest_length, is_listed_at }
 import ./grid { Grid, columns_of, depicts }
-import ./repeat { Copies, Repeat, repeated }
+import ./repeat { Copies, Repeat, count_over_strip, repeated, times_woven }
 import ./setup { Setup, is_in_order_of_first_use, is_numbered_by_first_use, weaves }
 import ./suggestion { Suggestion, meets }
 
@@ -108,9 +108,28 @@ pub spec fn measures(strip: Strip?, given: Instructions, repeat: Repeat?) -> Boo
 }
 
 fn Strip.of(given: Instructions, repeat: Repeat) -> Strip {
+  claim measures(result, given, repeat) and result.changed is none
+
   width = given.threading.size
   var heddles = List.filled(given.shafts, 0)
-  for column, shaft in given.threading { heddles[shaft - 1] += repeat.across.uses(width, column) }
+  for column, shaft in given.threading {
+    invariant heddles.size == given.shafts
+    invariant every at, count in heddles {
+      count == range_list(0, column).sum(line => if given.threading[line] == at + 1 {
+        times_woven(repeat.across, width, line)
+      } else {
+        0
+      })
+    }
+
+    heddles[shaft - 1] += repeat.across.uses(width, column)
+  }
+
+  prove every at, count in heddles {
+    count == repeated(given.threading, repeat.across).count(shaft => shaft == at + 1)
+  } by {
+    count_over_strip(given.threading, repeat.across, shaft => shaft == at + 1)
+  }
 
   Strip {
     rows: repeat.down.span(given.pedal_order.size),
@@ -283,10 +302,18 @@ pub fn Alteration.of(id: Str, found: Suggestion, repeat: Repeat?) -> Alteration 
     if meets(found, brief) and brief.repeat == repeat { honors(result, brief) }
   }
 
+  claim measures(result.strip, result.setup, repeat) and counts_strip_changes(result, repeat)
   claim depicts(result.grid, found.grid) and produce(result.setup, found.grid)
   claim result.setup.shafts == found.setup.shafts() and result.setup.pedals == found.setup.pedals()
   claim depicts(result.changes, found.changes) and result.changed == found.changed
   claim count_up_from_one(result.setup)
+
+  prove if repeat is some(asked) {
+    repeated(found.changes.picture(), asked.down)
+        .sum(row => repeated(row.bytes, asked.across).count(cell => cell == '#'))
+      == repeated(found.changes.rows, asked.down)
+        .sum(row => repeated(row, asked.across).count(cell => cell))
+  }
 
   setup = Instructions.of(found.setup)
   strip = repeat.map(asked => Strip {

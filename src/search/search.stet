@@ -3,11 +3,12 @@
 // been found so far, or stop. It counts work and not time, so a brief always gets the same answers.
 import random { Rng }
 import ../brief { Brief }
-import ../floats { is_held_down }
+import ../floats { is_held_down, plain_thread_holds }
 import ../grid { Grid, columns_of, is_blank }
 import ../obstacle { has_hopeless_repeat }
+import ../repeat { Repeat, repeated }
 import ../setup { Setup, weaves }
-import ../suggestion { Suggestion, meets, solves }
+import ../suggestion { Suggestion, has_no_loose_thread, meets, solves }
 import ./polish { Trial, polish }
 import ./rough
 
@@ -62,7 +63,12 @@ pub fn Search.run_round(edit self, brief: Brief) -> Suggestion? {
     found = Suggestion.vet(brief, @best_trial(brief).setup.weave())
   }
 
-  if found is none and @rounds == 0 { found = Suggestion.vet(brief, plain_weave(brief.design)) }
+  if found is none and @rounds == 0 {
+    plain = plain_weave(brief.design)
+    proof plain_weave_holds(brief, plain)
+    found = Suggestion.vet(brief, plain)
+  }
+
   @rounds += 1
 
   best = try found
@@ -126,4 +132,25 @@ fn plain_weave(design: Grid) -> Grid {
   }
 
   alternating.weave()
+}
+
+proof fn plain_weave_holds(brief: Brief, cloth: Grid) {
+  require cloth.has_shape_of(brief.design)
+  require every thread in cloth.rows { is_held_down(thread, 1) }
+  require every thread in columns_of(cloth) { is_held_down(thread, 1) }
+  claim has_hopeless_repeat(brief) or has_no_loose_thread(brief, cloth)
+
+  if has_hopeless_repeat(brief) { return }
+  Repeat { down, across } = Repeat.or_once(brief.repeat)
+  prove every thread in columns_of(cloth) {
+    is_held_down(repeated(thread, down), brief.max_float.warp)
+  } by {
+    plain_thread_holds(thread, down, brief.max_float.warp)
+  }
+
+  prove every thread in cloth.rows {
+    is_held_down(repeated(thread, across), brief.max_float.weft)
+  } by {
+    plain_thread_holds(thread, across, brief.max_float.weft)
+  }
 }

@@ -1,5 +1,5 @@
 import ../floats { FloatLimits }
-import ../repeat { Repeat, once }
+import ../repeat { once }
 import ../samples {
   drawn, fewest_possible, random_grid, random_repeat, random_setup, tiny_brief, tiny_repeated_brief,
   unprotected,
