@@ -4,8 +4,8 @@ part proofs/floats
 
 import ./grid { Grid, columns_of }
 import ./repeat {
-  Copies, Repeat, around, counted_from, first_copy, next_copies, next_line, once, past_seam,
-  repeated, source, strip_size,
+  Copies, Repeat, around, first_copy, next_copies, next_line, once, past_seam, repeated, source,
+  strip_size,
 }
 
 // The most cells that a float may cross.
@@ -110,6 +110,8 @@ fn along_thread(limit: Length, thread: Size, cells: [Bool], copies: Copies) -> L
   var found = List<Float>(), start = 0
   for at, cell in cells {
     invariant 0 <= start <= at and (start == at or at < cells.size)
+
+    // The cells since `start` are all on one face.
     invariant every inside in start..=at { inside == cells.size or cells[inside] == cells[start] }
     invariant start == 0 or start == cells.size or cells[start - 1] != cells[start]
     invariant every float: Float {
@@ -121,8 +123,6 @@ fn along_thread(limit: Length, thread: Size, cells: [Bool], copies: Copies) -> L
 
     end = at + 1
     if end < cells.size and cells[end] == cell { continue }
-    prove is_float(cells, start, end)
-    prove every inside in start + 1..end { not is_listed_at(cells, copies, inside) }
     prove every length: Int {
       if is_listed_at(cells, copies, start) {
         is_greatest_length(cells, copies, start, length)
@@ -130,10 +130,6 @@ fn along_thread(limit: Length, thread: Size, cells: [Bool], copies: Copies) -> L
       }
     } by {
       if is_listed_at(cells, copies, start) { greatest_length(cells, copies, start, end, length) }
-    }
-
-    prove every length: Int {
-      is_float(cells, start, start + length) == (length == end - start)
     }
 
     if listed_length(cells, copies, start, end) is some(length) and length > limit {

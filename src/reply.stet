@@ -113,7 +113,6 @@ fn Strip.of(given: Instructions, repeat: Repeat) -> Strip {
   width = given.threading.size
   var heddles = List.filled(given.shafts, 0)
   for column, shaft in given.threading {
-    invariant heddles.size == given.shafts
     invariant every at, count in heddles {
       count == range_list(0, column).sum(line => if given.threading[line] == at + 1 {
         times_woven(repeat.across, width, line)

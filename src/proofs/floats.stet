@@ -55,10 +55,6 @@ proof fn fenced_in(
   claim to - from < high - low
 
   around(copies, size, at, low, high)
-  strip = repeated(cells, copies)
-  (a, b) = (counted_from(copies, size, at, low), counted_from(copies, size, at, high))
-  prove if 0 <= a < strip.size { strip[a] != strip[at] }
-  prove if 0 <= b < strip.size { strip[b] != strip[at] }
 }
 
 proof fn no_copy_is_longer(
@@ -78,18 +74,16 @@ proof fn no_copy_is_longer(
   first_copy(copies, size)
   if end - start == size { return }
   if copies.times == 1 {
-    prove start == 0 or strip[start - 1] != strip[at]
-    prove end == size or strip[end] != strip[at]
+    // The strip is the grid, so the float's own neighbors fence it in.
+    prove (start == 0 or strip[start - 1] != strip[at]) and (end == size or strip[end] != strip[at])
   } else if start > 0 and end < size {
     fenced_in(cells, copies, from, to, at, start - 1, end)
   } else if copies.way is :straight {
     if cells[0] != cells[size - 1] {
       fenced_in(cells, copies, from, to, at, start - 1, end)
     } else if start == 0 {
-      prove float_start(cells, size - 1) > end
       fenced_in(cells, copies, from, to, at, float_start(cells, size - 1) - 1 - size, end)
     } else {
-      prove float_end(cells, 0) < start
       fenced_in(cells, copies, from, to, at, start - 1, size + float_end(cells, 0))
     }
   } else if end == size {
@@ -99,7 +93,6 @@ proof fn no_copy_is_longer(
   } else {
     // With two mirrored copies, the grid's first float is at the strip's outer edges.
     next_copies(copies, size, 2 * size - 2 - end)
-    if at >= size { next_copies(copies, size, at) }
     prove strip[end] != strip[at] and strip[2 * size - 2 - end] != strip[at]
   }
 }
@@ -117,16 +110,11 @@ proof fn some_copy_is_as_long(cells: [Bool], copies: Copies, start: Int, end: In
   spec to = from + joined_length(cells, copies, start, end)
   claim lies_over(cells, copies, start, from, to)
 
-  (size, strip) = (cells.size, repeated(cells, copies))
+  size = cells.size
   first_copy(copies, size)
-  prove 0 <= from < to <= strip.size
-  prove every at in from..to { cells[source(copies, size, at)] == cells[start] } by {
-    if at >= size - 1 { next_copies(copies, size, at) }
-  }
+  prove every at in from..to { cells[source(copies, size, at)] == cells[start] }
 
   next_copies(copies, size, 2 * size - 2)
-  copy_at = if from == start { start } else { 2 * size - 2 }
-  prove from <= copy_at < to and source(copies, size, copy_at) == start
 }
 
 proof fn greatest_length(cells: [Bool], copies: Copies, start: Int, end: Int, length: Int) {
@@ -203,10 +191,6 @@ proof fn has_one_place(cells: [Bool], copies: Copies, from: Int, to: Int, at: In
   if at > from {
     has_one_place(cells, copies, from, to, at - 1)
     next_line(copies, cells.size, at - 1)
-    first_copy(copies, cells.size)
-    (before, line) = (source(copies, cells.size, at - 1), source(copies, cells.size, at))
-    prove cells[before] == cells[line]
-    prove place_of(cells, copies, before) == place_of(cells, copies, line)
   }
 }
 
@@ -216,7 +200,6 @@ pub proof fn is_told_once(cells: [Bool], copies: Copies, from: Int, to: Int, a: 
   require is_listed_at(cells, copies, b), lies_over(cells, copies, b, from, to)
   claim a == b
 
-  prove place_of(cells, copies, a) == a and place_of(cells, copies, b) == b
   prove every at in from..to {
     place_of(cells, copies, source(copies, cells.size, at))
       == place_of(cells, copies, source(copies, cells.size, from))
@@ -233,7 +216,6 @@ pub proof fn without_repeat(float: Float, cells: [Bool], limit: Int) {
       and float.length > limit
       and not float.is_joined)
 
-  if cells.size > 0 { first_copy(once, cells.size) }
   if is_listed_at(cells, once, float.start) {
     greatest_length(cells, once, float.start, float_end(cells, float.start), float.length)
   }
@@ -255,13 +237,7 @@ pub proof fn stays_hopeless(cells: [Bool], copies: Copies, limit: Length) {
   claim not is_held_down(repeated(cells, copies), limit)
 
   (size, strip) = (cells.size, repeated(cells, copies))
-  first_copy(copies, size)
-  if size == 1 {
-    prove stays_on_one_face(strip, 0, copies.times)
-  } else if is_held_down(strip, 1) {
-    next_copies(copies, size, size)
-    alternates(strip, size)
-  }
+  if size > 1 and is_held_down(strip, 1) { alternates(strip, size) }
 }
 
 // A thread of plain weave meets any limit, in any repeat that isn't hopeless.
@@ -284,7 +260,6 @@ pub proof fn plain_thread_holds(cells: [Bool], copies: Copies, limit: Length) {
       if size > 1 {
         alternates(cells, 1)
         alternates(cells, size - 2)
-        prove float_end(cells, 0) == 1 and float_start(cells, size - 1) == size - 1
       }
 
       no_copy_is_longer(cells, copies, line, line + 1, from, to, from)

@@ -14,27 +14,12 @@ spec fn with_remainder(end: Int, divisor: Int, remainder: Int) -> Int {
   end / divisor + Int(end % divisor > remainder)
 }
 
-proof fn one_more(end: Int, divisor: Int, remainder: Int) {
-  require end >= 0, 0 <= remainder < divisor
-  claim with_remainder(end + 1, divisor, remainder)
-    == with_remainder(end, divisor, remainder) + Int(end % divisor == remainder)
-
-  if end % divisor == divisor - 1 {
-    division_is_unique(end + 1, divisor, end / divisor + 1, 0)
-  } else {
-    division_is_unique(end + 1, divisor, end / divisor, end % divisor + 1)
-  }
-}
-
 proof fn straight_uses(copies: Copies, size: Int, line: Int, end: Int) {
   require copies.way is :straight or size == 1, 0 <= line < size, end >= 0
   claim uses_before(copies, size, line, end) == with_remainder(end, size, line)
   decreases end
 
-  if end > 0 {
-    straight_uses(copies, size, line, end - 1)
-    one_more(end - 1, size, line)
-  }
+  if end > 0 { straight_uses(copies, size, line, end - 1) }
 }
 
 // An inner line is passed on the way there, and again on the way back.
@@ -48,11 +33,7 @@ proof fn mirror_uses(copies: Copies, size: Int, line: Int, end: Int) {
 
   decreases end
 
-  if end > 0 {
-    mirror_uses(copies, size, line, end - 1)
-    one_more(end - 1, period, line)
-    if 0 < line < size - 1 { one_more(end - 1, period, period - line) }
-  }
+  if end > 0 { mirror_uses(copies, size, line, end - 1) }
 }
 
 proof fn all_uses(copies: Copies, size: Int, line: Int) {
@@ -71,18 +52,8 @@ proof fn all_uses(copies: Copies, size: Int, line: Int) {
   end = strip_size(copies, size)
   if copies.way is :straight {
     straight_uses(copies, size, line, end)
-    division_is_unique(end, size, times, 0)
-  } else if size == 1 {
-    straight_uses(copies, size, line, end)
-  } else {
+  } else if size > 1 {
     mirror_uses(copies, size, line, end)
-    if times % 2 == 0 {
-      division_is_unique(end, 2 * (size - 1), times / 2, 1)
-    } else if size == 2 {
-      division_is_unique(end, 2, times / 2 + 1, 0)
-    } else {
-      division_is_unique(end, 2 * (size - 1), times / 2, size)
-    }
   }
 }
 
@@ -148,9 +119,6 @@ proof fn nearby_remainder(at: Int, steps: Int, divisor: Int) {
 
   claim (at + steps) % divisor
     == if moved < 0 { moved + divisor } else if moved < divisor { moved } else { moved - divisor }
-
-  laps = if moved < 0 { -1 } else if moved < divisor { 0 } else { 1 }
-  division_is_unique(at + steps, divisor, at / divisor + laps, moved - laps * divisor)
 }
 
 // The grid's line that's reached by counting to `line`, which may be up to a copy past either end.
@@ -183,13 +151,10 @@ pub proof fn around(copies: Copies, size: Int, at: Int, low: Int, high: Int) {
   claim if a >= 0 { source(copies, size, a) == past_seam(copies.way, size, low) }
   claim if b >= 0 { source(copies, size, b) == past_seam(copies.way, size, high) }
 
-  if copies.way is :straight {
-    if a >= 0 { nearby_remainder(at, a - at, size) }
-    if b >= 0 { nearby_remainder(at, b - at, size) }
-  } else {
-    if a >= 0 { nearby_remainder(at, a - at, 2 * (size - 1)) }
-    if b >= 0 { nearby_remainder(at, b - at, 2 * (size - 1)) }
-  }
+  // Both places are within one period of `at`.
+  period = if copies.way is :straight { size } else { 2 * (size - 1) }
+  if a >= 0 { nearby_remainder(at, a - at, period) }
+  if b >= 0 { nearby_remainder(at, b - at, period) }
 }
 
 // The second copy follows the first, and so does a mirror's third.
@@ -202,12 +167,6 @@ pub proof fn next_copies(copies: Copies, size: Int, at: Int) {
   claim if copies.way is :mirror and at <= 3 * (size - 1) {
     source(copies, size, at) == (at - 2 * (size - 1)).abs()
   }
-
-  if copies.way is :straight and at < 2 * size {
-    nearby_remainder(0, at, size)
-  } else if copies.way is :mirror and size > 1 and at <= 3 * (size - 1) {
-    nearby_remainder(0, at, 2 * (size - 1))
-  }
 }
 
 pub proof fn next_line(copies: Copies, size: Int, at: Int) {
@@ -215,8 +174,4 @@ pub proof fn next_line(copies: Copies, size: Int, at: Int) {
 
   spec (line, next) = (source(copies, size, at), source(copies, size, at + 1))
   claim (next - line).abs() <= 1 or (copies.way is :straight and line == size - 1 and next == 0)
-
-  if size > 1 {
-    nearby_remainder(at, 1, if copies.way is :straight { size } else { 2 * (size - 1) })
-  }
 }
