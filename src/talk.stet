@@ -143,7 +143,10 @@ fn answer(edit connection: Connection, line: [u8]) -> Reply? {
 
   claim before Fits.start(id, brief) {
     any call: request.Fit {
-      makes_call(line, Request.fit(call)) and id == call.id and request.asks_for(call, brief)
+      makes_call(line, Request.fit(call))
+        and id == call.id
+        and request.is_valid_fit(call)
+        and request.asks_for(call, brief)
     }
   }
 
