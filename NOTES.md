@@ -17,20 +17,18 @@ None.
 ## Other rules
 - Each row takes one pedal, and each thread one shaft.
 - Crosswise floats count as well as lengthwise ones, on both faces of the cloth.
-- Without `repeat`, the grid is the whole strip. A strip's outer edges join nothing.
+- A strip's outer edges join nothing.
 - An empty `repeat` means once each way, and still gets a `strip`. A null one is as if left out, as with `protected`, but a null `down` or `across` is refused.
 - A mirror of a single line is refused even if `times` is 1.
 - A call's time and memory don't grow with `times`.
-- Every copy of a motif is altered alike, and suggestions are ranked by the changes in one copy.
-- Copies of a float are listed once, with their greatest length. One that crosses a straight seam is listed where it begins, and any other at its lowest row or column.
+- Suggestions are ranked by the changes in one copy, and not in the whole strip.
 - Every thread is on a shaft and every row has a pedal, even a thread that's never lifted or a row that lifts nothing.
 - Shafts and pedals are numbered in the order of their first use.
 - Loose threads are listed thread by thread, and in order along each thread.
 - A suggestion also mends loose threads that the designer drew, even if the design fits the loom.
 - A design that already fits, with no loose thread in its strip, comes back as a suggestion with no changes.
-- With nothing protected, a loom with at least two shafts and two pedals always gets a suggestion, however many changes that takes. The exceptions are two straight repeats, which are `impossible` on any loom: an odd number of lines woven more than once under a limit of 1, and a single line woven more times than the limit.
+- With nothing protected, a loom with at least two shafts and two pedals always gets a suggestion, however many changes that takes. The exceptions are the two `impossible` repeats in README.md.
 - If both the repeat and the protected cells rule out every cloth, the reason names both.
-- The search isn't exact, so `none_found` can come when an answer exists.
 - The same `fit` always gets the same suggestions, however busy the server is.
 - A call with an unknown field is refused, so a misspelled `protected` can't leave a motif unprotected.
 - A `fit` is refused if one with its id is running on that connection, and a `cancel` if none is.

@@ -39,12 +39,32 @@ Suggestions arrive as they're found, each with fewer changes than the last. `cha
 | `outcome` | Meaning |
 |-|-|
 | `found` | The last suggestion is the best that was found. A smaller change may exist. |
-| `impossible` | The protected cells rule out every cloth, and `reason` says which rows or columns do. |
+| `impossible` | The protected cells or the repeat rule out every cloth. `reason` says which rows or columns do, or names `down` or `across`. |
 | `none_found` | The search found nothing, though something may exist. |
 | `canceled` | You sent `{"id":"ama","call":"cancel"}`. |
 | `failed` | A fault in the server stopped the search. |
 
-A fit takes about a second for a 40 by 40 motif, and five for a strip of 1,024 by 256. The worst that we tried took 45.
+A fit takes about a second for a 40 by 40 motif, and five for a strip of 1,024 by 256. The worst that we tried took 45, or 50 with a repeat.
+
+### repeat: weaving a motif many times
+`draft`, `floats` and `fit` take an optional `repeat`. Without it, the grid is the whole strip. `down` repeats the rows and `across` the columns, and one that's left out means once. Each needs `times`, from 1 to 10,000, and `way`. Three times `straight` turns lines 1 2 3 into 1 2 3 1 2 3 1 2 3, and three times `mirror` gives 1 2 3 2 1 2 3. A single line can't be mirrored.
+
+Floats are judged in the whole strip. This motif has no loose thread until it's repeated:
+
+    > {"id":"d","call":"floats","grid":[".##.","#.#.","##.#","..#."],"max_float":{"warp":2,"weft":2},"repeat":{"down":{"times":3,"way":"straight"},"across":{"times":2,"way":"mirror"}}}
+    < {"reply":"floats","id":"d","warp":[{"row":4,"column":3,"length":3,"face":"front","seam":true},{"row":4,"column":4,"length":3,"face":"back","seam":true}],"weft":[]}
+
+Each float is listed once, in the grid's rows and columns, with the length of its longest copy. `seam` marks one that's longer than in the grid alone. A float that crosses a straight seam is listed where it begins, toward the grid's end, and any other at its lowest row or column.
+
+A fit mends the seams too, and alters every copy alike:
+
+    > {"id":"e","call":"fit","grid":[".##.","#.#.","##.#","..#."],"protected":["####","....","....","...."],"max_float":{"warp":2,"weft":2},"loom":{"shafts":4,"pedals":4},"repeat":{"down":{"times":3,"way":"straight"},"across":{"times":2,"way":"mirror"}}}
+    < {"reply":"suggestion","id":"e","changed":2,"changes":["....","..##","....","...."],"grid":[".##.","#..#","##.#","..#."],"setup":{"shafts":3,"pedals":4,"threading":[1,2,3,1],"tie_up":[".##","#..","##.","..#"],"pedal_order":[1,2,3,4]},"strip":{"rows":12,"columns":7,"heddles":[3,2,2],"changed":9}}
+    < {"reply":"done","id":"e","outcome":"found"}
+
+Drafts and suggestions describe one copy, and add `strip`. That has the strip's `rows` and `columns`, its `heddles` (the lengthwise threads on each shaft) and, in a suggestion, all of its `changed` cells.
+
+Two straight repeats are `impossible` on any loom: an odd number of lines woven more than once, where the threads that cross them have a limit of 1, and a single line woven more times than that limit.
 
 ### Errors and limits
 
@@ -53,27 +73,30 @@ A fit takes about a second for a 40 by 40 motif, and five for a strip of 1,024 b
 
 An error with no `id` ends the connection and its fits. That follows a line that's too long or isn't a call, a minute of silence with no fit running or partway through a line, a full server or a shutdown. If you close your sending side, your fits carry on, and you get `{"reply":"working"}` for each second without news.
 
-A grid may have 262,144 cells, and 4,096 on a side. A loom may have 64 shafts and 64 pedals, an id 64 bytes, and a line 1 MiB. A connection may run 16 fits at once.
+A grid may have 262,144 cells, and 4,096 on a side, however often it's repeated. A loom may have 64 shafts and 64 pedals, an id 64 bytes, and a line 1 MiB. A connection may run 16 fits at once.
 
 You may send 16 MiB of calls before you read any reply, which is enough for 16 of the largest fits. But if replies fill the connection and you read none for a minute, it's closed with no message, even if you're still sending. So on a slow link, read as you send.
 
 ## What's proved
 The proofs run from the JSON line of a call to the reply that's made for it. They rely on Stet's JSON library, and don't rule out a panic, which would end one fit or one connection.
 
-- **Reading a call.** A valid call's grid is never refused, up to the limits above. A grid is read cell for cell. A fit works on just the grid, loom, limits and protected cells that you sent, and with no `protected`, nothing is.
+- **Reading a call.** A valid call's grid is never refused, up to the limits above, and a mirror of a single line always is. A grid is read cell for cell. A fit works on just the grid, repeat, loom, limits and protected cells that you sent, and with no `protected`, nothing is.
 - **Drafts.** The setup weaves your grid exactly. No setup that presses one pedal at a time does so with fewer shafts or pedals, given that every thread is on a shaft.
-- **Floats.** The reply lists each float that's too long once, with its row, column, length and face, and lists no other.
-- **Suggestions.** The search isn't proved. Instead each cloth that it proposes is checked at run time, and that check is proved to pass just the cloths that meet your call. So each suggestion's line has your fit's id, and a setup that weaves its grid within your loom. It keeps the protected cells, leaves no thread loose for too long, and marks and counts exactly the altered cells.
+- **Floats.** The reply lists each float that's too long in the strip once, with its row, column, face, greatest length and `seam`, and lists no other.
+- **Strips.** A `strip`'s rows, columns, heddles and altered cells are those of the strip written out in full. A call with no `repeat` gets none.
+- **Suggestions.** The search isn't proved. Instead each cloth that it proposes is checked at run time, and that check is proved to pass just the cloths that meet your call. So each suggestion's line has your fit's id, and a setup that weaves its grid within your loom. It keeps the protected cells, leaves no thread of the strip loose for too long, seams included, and marks and counts exactly the altered cells.
 - **Numbering.** In drafts and suggestions, shafts and pedals are numbered in the order of their first use.
-- **`impossible`** is only said if no setup for that loom weaves a cloth that meets your call. The rows or columns that the server picks for its `reason` really do clash, or hold a protected float that's too long. Writing them out in words is only tested.
-- **Getting an answer.** If your design already meets the call, the search's first round returns it unchanged. With nothing protected and at least two shafts and two pedals, a fit never ends as `impossible` or `none_found`. A search that runs to its end reports `found` just if it made a suggestion.
+- **`impossible`** is only said if no setup for that loom weaves a cloth that meets your call. The rows or columns that the server picks for its `reason` really do clash, or hold a protected float that's too long in the strip. It picks `down` or `across` just if that's one of the two impossible repeats, and those always end as `impossible` unless the fit is canceled or fails. Writing them out in words is only tested.
+- **Getting an answer.** If your design's strip already meets the call, the search's first round returns it unchanged. With nothing protected and at least two shafts and two pedals, a fit never ends as `impossible` or `none_found`, apart from those two repeats. A search that runs to its end reports `found` just if it made a suggestion.
 - **Keeping fits apart.** A valid fit gets a place unless its id is in use or 16 are running, and it's refused just if it gets none. Nothing is queued for it after its `done`, even if its id is used again, and a `cancel` ends no fit but the one that it names.
 
 ## What's only tested
-- That the search finds small changes: against trying every cloth on tiny designs, and against known answers on larger ones.
+- That the search finds small changes: against trying every cloth on tiny designs and repeats, and against known answers on larger ones.
 - That each suggestion has fewer changes than the last. That's proved of one round, but not of handing the best count on to the next.
 - That a fit with protected cells finds a suggestion when one exists. It doesn't always.
-- That a hopeless call is spotted. Not all are, and the rest end as `none_found`.
+- That a protected float that's too long in the strip is spotted, and that clashing motifs are. Not all hopeless calls are, and the rest end as `none_found`.
+- That a repeat's other bad values and fields are refused, and that a direction that's left out means once.
+- That the largest grids can be repeated 10,000 times each way. That time and memory don't grow with `times` was only measured.
 - That a fit gets the same suggestions on a busy server.
 - When a fit ends as `canceled` or `failed`, and that a failed one harms no other.
 - The wording and ids of errors, and the order in which floats are listed.
