@@ -2,6 +2,7 @@
 import ./floats { FloatLimits }
 import ./grid { Grid }
 import ./repeat { Repeat }
+import ./selvedge { Selvedge }
 
 // Far more than a loom with pedals has.
 pub type PartCount = Int where 1 <= it <= 64
@@ -14,4 +15,15 @@ pub data Brief {
   max_float: FloatLimits,
   loom: Loom,
   repeat: Repeat? = none,
+  selvedge: Selvedge? = none,
 } where design.width > 0 and design.height() > 0 and protected.has_shape_of(design)
+
+// The same brief with the selvedge drawn in and protected, like one more motif. Unless that alters
+// a protected cell, the same cloths meet both, and each has the same number of changes fewer.
+pub fn Brief.pin(self, edge: Selvedge) -> Brief {
+  protected = Grid.filled_by(@design.height(), @design.width, (row, column) => {
+    @protected.rows[row][column] or selvedge.covers(edge, @design, column)
+  })
+
+  Brief { ..self, design: selvedge.draw_on(edge, @design), protected }
+}

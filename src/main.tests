@@ -2,6 +2,7 @@
 import json
 import tasks
 import server/scenarios { checkpoint, close, send_sigterm, wait, write_bytes }
+import ./reply
 
 fn with_server(scenario: fn()) {
   scenarios.run(main, settings: ["--listen", "127.0.0.1:8090"], scenario)
@@ -307,6 +308,85 @@ test "a repeat that rules out every cloth is named, as well as any protected flo
     expect reason_against(repeating(motif_call("#.", ".#", 3, 3, 2), [
       copies("down", 4, "straight"),
     ])) == "{down}; the protected cells in column 2 leave a thread loose"
+  })
+}
+
+fn with_selvedge(call: Str, value: Str) -> Text { "{call.trim_suffix("}")},\"selvedge\":{value}}" }
+
+// A fit with nothing protected, and the same limit both ways.
+fn edged_call(rows: Str, selvedge: Str, limit: Int, shafts: Int, pedals: Int) -> Text {
+  fields = "\"fit\",\"loom\":\{\"shafts\":{shafts},\"pedals\":{pedals}}"
+  with_selvedge(floats_call(rows, limit, limit).replace(`"floats"`, fields), selvedge)
+}
+
+fn last_suggestion(call: Str) -> Text {
+  [.., suggestion, ending] = send("designer", [call]) else panic("there should be a suggestion")
+  expect ending == done("a", "found")
+  suggestion
+}
+
+const twill = "##..## .##..# ..##.. #..##."
+
+test "a selvedge is drawn in, and its changes are counted" with scenarios {
+  with_server(() => {
+    best = last_suggestion(edged_call(twill, "1", 3, 8, 8))
+    expect best.contains(`"changed":4,"changes":[".....#","......","#.....","#....#"],`)
+    expect best.contains(`"grid":["##..#.",".##..#","#.##..","...###"]`)
+    expect best.contains(`"threading":[1,2,3,4,5,6]`)
+    _ = expect_unchanged(edged_call(twill, "null", 3, 8, 8))
+  })
+}
+
+test "the rest of the cloth is fitted around the selvedge" with scenarios {
+  with_server(() => {
+    tight = last_suggestion(edged_call(twill, "1", 2, 8, 8))
+    expect tight.contains(`"changed":6,`)
+    expect tight.contains(`"grid":["##..#.",".##..#","#.##..",".#..##"]`)
+
+    line = last_suggestion(edged_call(twill, "1", 3, 5, 4))
+    :suggestion(small) = json.decode<reply.Reply>(line) else panic("that isn't a suggestion")
+    expect small.changed == 6
+    expect small.grid.map(row => "{row[..1]}{row[5..]}") == ["#.", ".#", "#.", ".#"]
+  })
+}
+
+test "every copy of a repeat has the selvedge" with scenarios {
+  with_server(() => {
+    directions = [copies("down", 5, "straight"), copies("across", 2, "mirror")]
+    best = last_suggestion(repeating(edged_call(twill, "1", 3, 8, 8), directions))
+    expect best.contains(`"id":"a","changed":5,`)
+    expect best.contains(`"grid":["##..#.",".##..#","#.##..","...#.#"]`)
+    expect best.ends_with(`"strip":{"rows":20,"columns":11,"heddles":[2,2,2,2,2,1],"changed":40}}`)
+  })
+}
+
+test "a design that has its selvedge comes back unchanged" with scenarios {
+  with_server(() => {
+    _ = expect_unchanged(edged_call("#.##..#. .#..##.# #..##.#.", "2", 2, 4, 4))
+  })
+}
+
+test "a selvedge may take the whole grid" with scenarios {
+  with_server(() => {
+    for selvedge in ["2", "8"] {
+      best = last_suggestion(edged_call("### ###", selvedge, 3, 2, 2))
+      expect best.contains(`"changed":3,`) and best.contains(`"grid":["#.#",".#."]`)
+    }
+  })
+}
+
+test "a bad selvedge is refused, and the connection carries on" with scenarios {
+  with_server(() => {
+    for value in ["0", "9", "-1", "1.5", "true", `"1"`, "[1]"] {
+      expect refusal(with_selvedge(fit_call("a"), value)).contains("selvedge")
+    }
+
+    for value in ["1", "null"] {
+      expect refusal(with_selvedge(plain_call, value)).contains("isn't allowed")
+      expect refusal(with_selvedge(floats_call("#.", 2, 2), value)).contains("isn't allowed")
+    }
+
+    expect ask(plain_call) == plain_reply
   })
 }
 

@@ -37,7 +37,7 @@ fn listed(positions: [Size]) -> Text { positions.map(at => "{at + 1}").join(", "
 
 // The rows or columns that the obstacle names really are as its message says.
 pub spec fn is_true_of(obstacle: Obstacle, brief: Brief) -> Bool {
-  Brief { design, protected, max_float, loom, repeat } = brief
+  Brief { design, protected, max_float, loom, repeat, .. } = brief
   Repeat { down, across } = Repeat.or_once(repeat)
   match obstacle {
     :loose_down => is_hopeless(down, design.height(), max_float.warp)

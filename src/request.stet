@@ -4,6 +4,7 @@ import ./brief { Brief, Loom }
 import ./floats { FloatLimits }
 import ./grid { Grid, depicts, is_blank, is_picture }
 import ./repeat { Repeat }
+import ./selvedge { Selvedge }
 
 pub const max_line_size = 1 << 20
 const max_side = 4096
@@ -25,6 +26,7 @@ pub data Fit {
   max_float: FloatLimits,
   loom: Loom,
   repeat: Repeat?,
+  selvedge: Selvedge?,
 }
 
 // The id is that of the `fit` call to stop.
@@ -124,6 +126,7 @@ pub spec fn asks_for(call: Fit, brief: Brief) -> Bool {
     and brief.max_float == call.max_float
     and brief.loom == call.loom
     and brief.repeat == call.repeat
+    and brief.selvedge == call.selvedge
     and match call.protected {
       some(picture) => depicts(picture, brief.protected)
       none => is_blank(brief.protected)
@@ -144,5 +147,12 @@ pub fn Fit.read_brief(self) -> Brief fails Refusal {
     fail Refusal { message: `"protected": must have as many rows and columns as "grid"` }
   }
 
-  Brief { design, protected, max_float: @max_float, loom: @loom, repeat: @repeat }
+  Brief {
+    design,
+    protected,
+    max_float: @max_float,
+    loom: @loom,
+    repeat: @repeat,
+    selvedge: @selvedge,
+  }
 }

@@ -4,6 +4,7 @@ import ./brief { Brief }
 import ./floats { is_held_down }
 import ./grid { Grid, columns_of }
 import ./repeat { Repeat, repeated }
+import ./selvedge { has_selvedge }
 import ./setup { Setup, is_numbered_by_first_use, weaves }
 
 pub type Suggestion {
@@ -22,6 +23,8 @@ pub fn Suggestion.vet(brief: Brief, take cloth: Grid) -> Suggestion? {
   claim (result is not none) == any setup: Setup { solves(brief, setup, cloth) }
   claim if result is some(suggestion) { suggestion.grid == cloth and meets(suggestion, brief) }
 
+  if brief.selvedge is some(edge) and selvedge.draw_on(edge, cloth) != cloth { return none }
+
   setup = Setup.derive(cloth)
   if setup.shafts() > brief.loom.shafts or setup.pedals() > brief.loom.pedals { return none }
   if not brief.max_float.allow(cloth, Repeat.or_once(brief.repeat)) { return none }
@@ -37,11 +40,13 @@ pub spec fn meets(suggestion: Suggestion, brief: Brief) -> Bool {
   weaves(suggestion.setup, suggestion.grid)
     and fits_loom(brief, suggestion.setup)
     and keeps_motifs(brief, suggestion.grid)
+    and has_selvedge(suggestion.grid, brief.selvedge)
     and counts_every_change(brief.design, suggestion)
     and has_no_loose_thread(brief, suggestion.grid)
 }
 
-// No setup for this loom weaves a cloth that keeps the motifs and has no loose thread.
+// No setup for this loom weaves a cloth that keeps the motifs, and has any selvedge and no loose
+// thread.
 pub spec fn is_impossible(brief: Brief) -> Bool {
   every setup: Setup {
     every cloth: Grid { not solves(brief, setup, cloth) }
@@ -52,6 +57,7 @@ pub spec fn solves(brief: Brief, setup: Setup, cloth: Grid) -> Bool {
   weaves(setup, cloth)
     and fits_loom(brief, setup)
     and keeps_motifs(brief, cloth)
+    and has_selvedge(cloth, brief.selvedge)
     and has_no_loose_thread(brief, cloth)
 }
 

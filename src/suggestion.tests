@@ -42,3 +42,17 @@ test "a cloth is judged with its seams" {
     plain_weave,
   )
 }
+
+test "a cloth needs all of its selvedge, on both sides" {
+  brief = Brief { ..unprotected(drawn("##### ##### #####"), 5, 3, 5), selvedge: 2 }
+  expect is_accepted(brief, "#.#.# .###. #.#.#")
+  expect not is_accepted(brief, "..#.# .###. #.#.#")
+  expect not is_accepted(brief, "#.#.# .###. #.###")
+  expect not is_accepted(brief, ".###. #.#.# .###.")
+}
+
+test "a selvedge is no excuse to change a protected cell" {
+  brief = Brief { ..unprotected(drawn(design), 2, 2, 1), selvedge: 2 }
+  expect is_accepted(Brief { ..brief, protected: drawn("#... .... ....") }, plain_weave)
+  expect not is_accepted(Brief { ..brief, protected: drawn(".#.. .... ....") }, plain_weave)
+}

@@ -7,6 +7,7 @@ import ../floats { is_held_down, plain_thread_holds }
 import ../grid { Grid, columns_of, is_blank }
 import ../obstacle { has_hopeless_repeat }
 import ../repeat { Repeat, repeated }
+import ../selvedge { Selvedge, has_selvedge }
 import ../setup { Setup, weaves }
 import ../suggestion { Suggestion, has_no_loose_thread, meets, solves }
 import ./polish { Trial, polish }
@@ -20,6 +21,7 @@ const work_per_round = 30_000_000  // in cells visited
 pub type Search {
   rng: Rng = random.new(1),
   rounds: Int = 0,
+  forced_changes: Int = 0,  // those that the selvedge makes, whatever else is done
   leader: Trial? = none,
   stale_trials: Int = 0,                     // since the leader last improved
   pub readonly fewest_changes: Int? = none,  // among the suggestions so far
@@ -30,8 +32,10 @@ pub fn Search.new() -> Search { Search {} }
 
 pub spec fn Search.is_new(self) -> Bool { @rounds == 0 }
 
-// The design itself is tried first, so one change can't be beaten either.
-pub fn Search.is_finished(self) -> Bool { @rounds >= max_rounds or @fewest_changes is some(0 | 1) }
+// The design with just the forced changes is tried first, so one more can't be beaten either.
+pub fn Search.is_finished(self) -> Bool {
+  @rounds >= max_rounds or (@fewest_changes is some(fewest) and fewest <= @forced_changes + 1)
+}
 
 // Such a brief always gets a suggestion.
 pub spec fn allows_plain_weave(brief: Brief) -> Bool {
@@ -58,9 +62,16 @@ pub fn Search.run_round(edit self, brief: Brief) -> Suggestion? {
 
   claim if (old self).is_new() and allows_plain_weave(brief) { result is not none }
 
-  var found = if @rounds == 0 { Suggestion.vet(brief, brief.design) } else { none }
+  // The search aims at the design with its selvedge, but what it finds is held to the brief itself.
+  pinned = brief.selvedge.map(edge => brief.pin(edge))
+  aim = pinned else brief
+  if @rounds == 0 and pinned is not none {
+    @forced_changes = brief.design.differences(aim.design).marked_count()
+  }
+
+  var found = if @rounds == 0 { Suggestion.vet(brief, aim.design) } else { none }
   if found is none {
-    found = Suggestion.vet(brief, @best_trial(brief).setup.weave())
+    found = Suggestion.vet(brief, @best_trial(aim).setup.weave())
   }
 
   if found is none and @rounds == 0 {
@@ -116,9 +127,11 @@ fn Search.run_trial(edit self, brief: Brief) -> Trial {
   trial
 }
 
-// The last resort, which has no floats at all, and fits any loom with two shafts and two pedals.
+// The last resort, which has every selvedge and no floats at all, and fits any loom with two shafts
+// and two pedals.
 fn plain_weave(design: Grid) -> Grid {
   claim result.has_shape_of(design)
+  claim every asked: Selvedge? { has_selvedge(result, asked) }
   claim every thread in result.rows { is_held_down(thread, 1) }
   claim every thread in columns_of(result) { is_held_down(thread, 1) }
   claim any setup: Setup {

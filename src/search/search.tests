@@ -15,6 +15,12 @@ test "a design that already fits comes back as it is" {
   expect fewest_found(unprotected(drawn("##.. .##. ..## #..#"), 4, 4, 2)) == 0
 }
 
+test "a design that only lacks its selvedge is finished in one round" {
+  brief = Brief { ..unprotected(drawn("##..## .##..# ..##.. #..##."), 8, 8, 3), selvedge: 1 }
+  var search = Search.new()
+  expect search.run_round(brief)?.changed == 4 and search.is_finished()
+}
+
 test "a slip of the pen is undone" {
   expect fewest_found(unprotected(drawn("#.#.#. .#.#.# #.###. .#.#.#"), 2, 2, 3)) == 1
 }

@@ -1,0 +1,33 @@
+// The columns of plain weave at each side of a grid, which give a strip a firm edge.
+import ./grid { Grid }
+
+// How many columns it takes at each side.
+pub type Selvedge = Int where 1 <= it <= 8
+
+// These are README.md's words, in which rows and columns count from 1.
+pub spec fn has_selvedge(cloth: Grid, asked: Selvedge?) -> Bool {
+  if asked is some(columns) {
+    every row in 0..cloth.height() {
+      every column in 0..cloth.width {
+        if column + 1 <= columns or column + 1 > cloth.width - columns {
+          cloth.rows[row][column] == (((row + 1) + (column + 1)) % 2 == 0)
+        }
+      }
+    }
+  }
+}
+
+// Says whether this column of the grid is in the selvedge.
+pub fn covers(selvedge: Selvedge, grid: Grid, column: Int) -> Bool {
+  column < selvedge or column >= grid.width - selvedge
+}
+
+// Returns the grid with plain weave in the selvedge's columns.
+pub fn draw_on(selvedge: Selvedge, grid: Grid) -> Grid {
+  claim result.has_shape_of(grid) and has_selvedge(result, selvedge)
+  claim (result == grid) == has_selvedge(grid, selvedge)
+
+  Grid.filled_by(grid.height(), grid.width, (row, column) => {
+    if covers(selvedge, grid, column) { row % 2 == column % 2 } else { grid.rows[row][column] }
+  })
+}
