@@ -375,6 +375,17 @@ test "a selvedge may take the whole grid" with scenarios {
   })
 }
 
+test "a selvedge never changes a protected cell" with scenarios {
+  with_server(() => {
+    agreeing = motif_call(twill, "##.... .....# ...... ......", 3, 3, 8)
+    expect last_suggestion(with_selvedge(agreeing, "1")).contains(`"changed":4,`)
+
+    clashing = motif_call(twill, "##.... ...... #..... ......", 3, 3, 8)
+    expect reason_against(with_selvedge(clashing, "1"))
+      == "the selvedge would change the protected cell in row 3, column 1"
+  })
+}
+
 test "a bad selvedge is refused, and the connection carries on" with scenarios {
   with_server(() => {
     for value in ["0", "9", "-1", "1.5", "true", `"1"`, "[1]"] {

@@ -4,6 +4,7 @@ import ./brief { Brief }
 import ./floats { Length, is_held_down, is_hopeless, stays_hopeless, stays_on_one_face }
 import ./grid { Grid, columns_of, is_blank }
 import ./repeat { Copies, Repeat, first_copy, repeated }
+import ./selvedge { Selvedge }
 import ./setup { Setup }
 import ./suggestion { is_impossible, solves }
 
@@ -15,19 +16,24 @@ pub type Obstacle =
   | loose_row(Size)
   | too_few_shafts(columns: List<Size>)
   | too_few_pedals(rows: List<Size>)
+  | protected_in_selvedge(row: Size, column: Size)
+  | with_selvedge(Obstacle)  // It only arises once the selvedge's cells count as protected too.
 
 pub Obstacle is Shown {
-  fn text(self) -> Text {
-    match self {
-      :loose_down => `the repeat "down" leaves a thread loose in any cloth with this many rows`
-      :loose_across =>
-        `the repeat "across" leaves a thread loose in any cloth with this many columns`
-      :loose_column(column) => "the protected cells in column {column + 1} leave a thread loose"
-      :loose_row(row) => "the protected cells in row {row + 1} leave a thread loose"
-      :too_few_shafts(columns) =>
-        "the protected cells need a shaft for each of columns {listed(columns)}"
-      :too_few_pedals(rows) => "the protected cells need a pedal for each of rows {listed(rows)}"
-    }
+  fn text(self) -> Text { describe(self, "the protected cells") }
+}
+
+fn describe(obstacle: Obstacle, cells: Str) -> Text {
+  match obstacle {
+    :loose_down => `the repeat "down" leaves a thread loose in any cloth with this many rows`
+    :loose_across => `the repeat "across" leaves a thread loose in any cloth with this many columns`
+    :loose_column(column) => "{cells} in column {column + 1} leave a thread loose"
+    :loose_row(row) => "{cells} in row {row + 1} leave a thread loose"
+    :too_few_shafts(columns) => "{cells} need a shaft for each of columns {listed(columns)}"
+    :too_few_pedals(rows) => "{cells} need a pedal for each of rows {listed(rows)}"
+    :protected_in_selvedge(row, column) =>
+      "the selvedge would change the protected cell in row {row + 1}, column {column + 1}"
+    :with_selvedge(inner) => describe(inner, "the selvedge and any protected cells")
   }
 }
 
@@ -58,11 +64,27 @@ pub spec fn is_true_of(obstacle: Obstacle, brief: Brief) -> Bool {
       and must_all_differ(columns_of(design), columns_of(protected), columns)
     :too_few_pedals(rows) =>
       rows.size > loom.pedals and must_all_differ(design.rows, protected.rows, rows)
+    :protected_in_selvedge(row, column) => selvedge_would_change(brief, row, column)
+    :with_selvedge(inner) => brief.selvedge is some(edge) and is_true_of(inner, brief.pin(edge))
   }
+}
+
+// The cell is protected, and isn't drawn as the selvedge would have it.
+pub spec fn selvedge_would_change(brief: Brief, row: Int, column: Int) -> Bool {
+  0 <= row < brief.design.height()
+    and 0 <= column < brief.design.width
+    and brief.protected.rows[row][column]
+    and not selvedge.allows(brief.selvedge, brief.design, row, column)
 }
 
 pub spec fn has_hopeless_repeat(brief: Brief) -> Bool {
   is_true_of(:loose_down, brief) or is_true_of(:loose_across, brief)
+}
+
+pub spec fn has_protected_clash(brief: Brief) -> Bool {
+  any row in 0..brief.design.height() {
+    any column in 0..brief.design.width { selvedge_would_change(brief, row, column) }
+  }
 }
 
 // The thread has a stretch of more than `limit` protected cells, all on one face.
@@ -87,8 +109,8 @@ spec fn must_all_differ(threads: [List<Bool>], protected: [List<Bool>], chosen: 
     }
 }
 
-// Returns each direction whose repeat is hopeless, and then the first trouble with the protected
-// cells.
+// Returns each direction whose repeat is hopeless, the first trouble with the protected cells, and
+// the first of them that the selvedge would change. Failing those, it counts the selvedge in.
 pub fn find_all(brief: Brief) -> List<Obstacle> {
   claim every obstacle in result { is_true_of(obstacle, brief) }
   claim result.is_empty() or is_impossible(brief) by {
@@ -97,7 +119,11 @@ pub fn find_all(brief: Brief) -> List<Obstacle> {
 
   claim result.has(:loose_down) == is_true_of(:loose_down, brief)
   claim result.has(:loose_across) == is_true_of(:loose_across, brief)
-  claim if is_blank(brief.protected) { result.is_empty() == not has_hopeless_repeat(brief) }
+  claim if is_blank(brief.protected) and brief.selvedge is none {
+    result.is_empty() == not has_hopeless_repeat(brief)
+  }
+
+  claim if has_protected_clash(brief) { result.any(one => one is :protected_in_selvedge(_, _)) }
 
   Repeat { down, across } = Repeat.or_once(brief.repeat)
   var found = List<Obstacle>()
@@ -110,7 +136,26 @@ pub fn find_all(brief: Brief) -> List<Obstacle> {
   }
 
   if find(brief) is some(obstacle) { found.push(obstacle) }
+
+  edge = brief.selvedge else return found
+  if find_in_selvedge(brief, edge) is some(obstacle) { found.push(obstacle) }
+  if found.is_empty() and find(brief.pin(edge)) is some(obstacle) {
+    found.push(:with_selvedge(obstacle))
+  }
+
   found
+}
+
+fn find_in_selvedge(brief: Brief, edge: Selvedge) -> Obstacle? {
+  for row, cells in selvedge.draw_on(edge, brief.design).rows {
+    for column, cell in cells {
+      if brief.protected.rows[row][column] and cell != brief.design.rows[row][column] {
+        return :protected_in_selvedge(row, column)
+      }
+    }
+  }
+
+  none
 }
 
 fn loosens_every_thread(copies: Copies, lines: Size, limit: Length) -> Bool {
@@ -309,6 +354,10 @@ proof fn rules_out(obstacle: Obstacle, brief: Brief, setup: Setup, cloth: Grid) 
         pigeonhole_in_range(columns, column => setup.threading[column], 0, setup.shafts())
       :too_few_pedals(rows) =>
         pigeonhole_in_range(rows, row => setup.pedal_order[row], 0, setup.pedals())
+      :protected_in_selvedge(_, _) => {}
+      :with_selvedge(inner) => if brief.selvedge is some(edge) {
+        rules_out(inner, brief.pin(edge), setup, cloth)
+      }
     }
   }
 }

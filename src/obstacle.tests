@@ -3,8 +3,8 @@ import ./brief { Loom }
 import ./floats { FloatLimits }
 import ./repeat { Way }
 import ./samples {
-  drawn, fewest_possible, random_grid, random_repeat, tiny_brief, tiny_repeated_brief, unprotected,
-  whole_strip,
+  drawn, fewest_possible, random_grid, random_repeat, tiny_brief, tiny_edged_brief,
+  tiny_repeated_brief, unprotected, whole_strip,
 }
 
 fn reason(brief: Brief, protected: Str) -> Text? {
@@ -37,6 +37,44 @@ test "a brief that some cloth meets is never called impossible" (
   dense = Brief { ..sparse, protected: sparse.protected.differences(everything) }
   brief = if is_dense { dense } else { sparse }
   if not find_all(brief).is_empty() { expect fewest_possible(brief) is none }
+}
+
+test "nor is one with a selvedge" (seed: u32) {
+  brief = tiny_edged_brief(seed)
+  if not find_all(brief).is_empty() { expect fewest_possible(brief) is none }
+}
+
+fn edged_reason(brief: Brief, protected: Str) -> Text {
+  explain(find_all(Brief { ..brief, protected: drawn(protected), selvedge: 1 }))
+}
+
+test "a protected cell that the selvedge would change is named, on either side" {
+  brief = unprotected(drawn("#..# #.##"), 4, 4, 4)
+  expect edged_reason(brief, "#... ...#") == ""
+  expect edged_reason(brief, "#... #...")
+    == "the selvedge would change the protected cell in row 2, column 1"
+  expect edged_reason(brief, "...# #...")
+    == "the selvedge would change the protected cell in row 1, column 4"
+}
+
+test "the selvedge is only blamed if the protected cells aren't trouble enough" {
+  brief = unprotected(drawn(".###.. ..#..."), 6, 6, 2)
+  expect edged_reason(brief, ".##... ......")
+    == "the selvedge and any protected cells in row 1 leave a thread loose"
+  expect edged_reason(brief, ".###.. ......") == "the protected cells in row 1 leave a thread loose"
+  expect edged_reason(brief, "####.. ......")
+    == "the protected cells in row 1 leave a thread loose; "
+      + "the selvedge would change the protected cell in row 1, column 1"
+}
+
+test "a selvedge takes shafts and pedals" {
+  design = drawn(".#.. .#.. ....")
+  expect edged_reason(unprotected(design, 1, 3, 4), ".... .... ....")
+    == "the selvedge and any protected cells need a shaft for each of columns 1, 4"
+  expect edged_reason(unprotected(design, 2, 3, 4), ".#.. .#.. ....")
+    == "the selvedge and any protected cells need a shaft for each of columns 1, 2, 4"
+  expect edged_reason(unprotected(design, 3, 2, 4), ".#.. .... .#..")
+    == "the selvedge and any protected cells need a pedal for each of rows 1, 2, 3"
 }
 
 // Each row as a text, with '?' for a cell that may change.

@@ -80,6 +80,20 @@ pub fn tiny_repeated_brief(seed: Int) -> Brief {
   Brief { ..brief, repeat: random_repeat(edit rng, brief.design.height(), brief.design.width) }
 }
 
+// A brief of at most 12 cells, with a selvedge. Most leave it some columns to fit around.
+pub fn tiny_edged_brief(seed: Int) -> Brief {
+  var rng = random.new(seed)
+  (height, width) = [(3, 4), (4, 3), (2, 5), (2, 6), (1, 9), (4, 2)][rng.below(6)]
+  Brief {
+    design: random_grid(edit rng, height, width, 0.5),
+    protected: random_grid(edit rng, height, width, 0.15),
+    max_float: FloatLimits { warp: rng.between(1, 4), weft: rng.between(1, 4) },
+    loom: Loom { shafts: rng.between(1, 4), pedals: rng.between(1, 4) },
+    repeat: if rng.chance(0.5) { random_repeat(edit rng, height, width) } else { none },
+    selvedge: if rng.chance(0.7) { 1 } else { 2 },
+  }
+}
+
 // Tries every cloth of a tiny brief. It's written from the spec, and shares no rule with the code.
 pub fn fewest_possible(brief: Brief) -> Int? {
   (height, width) = (brief.design.height(), brief.design.width)
@@ -93,13 +107,24 @@ pub fn fewest_possible(brief: Brief) -> Int? {
     cloth = design ^ changes
     rows = List.filled_by(height, y => List.filled_by(width, x => (cloth >> (y * width + x)) & 1))
     columns = List.filled_by(width, x => rows.map(row => row[x]))
-    if can_weave(columns, row_order, brief.loom.shafts, brief.max_float.warp)
+    if has_plain_edges(columns, brief.selvedge else 0)
+        and can_weave(columns, row_order, brief.loom.shafts, brief.max_float.warp)
         and can_weave(rows, column_order, brief.loom.pedals, brief.max_float.weft) {
       fewest = changed
     }
   }
 
   fewest
+}
+
+fn has_plain_edges(columns: [List<Int>], count: Int) -> Bool {
+  numbers = List.filled_by(columns.size, at => at + 1)
+  numbers.first_items(count).all(x => is_plain(columns[x - 1], x))
+    and numbers.last_items(count).all(x => is_plain(columns[x - 1], x))
+}
+
+fn is_plain(cells: [Int], column: Int) -> Bool {
+  cells == List.filled_by(cells.size, at => if (at + 1 + column) % 2 == 0 { 1 } else { 0 })
 }
 
 fn as_bits(grid: Grid) -> Int {

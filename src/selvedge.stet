@@ -4,16 +4,16 @@ import ./grid { Grid }
 // How many columns it takes at each side.
 pub type Selvedge = Int where 1 <= it <= 8
 
-// These are README.md's words, in which rows and columns count from 1.
+// The cell is as any selvedge would have it. README.md counts rows and columns from 1.
+pub spec fn allows(asked: Selvedge?, cloth: Grid, row: Int, column: Int) -> Bool {
+  if asked is some(columns) and (column + 1 <= columns or column + 1 > cloth.width - columns) {
+    cloth.rows[row][column] == (((row + 1) + (column + 1)) % 2 == 0)
+  }
+}
+
 pub spec fn has_selvedge(cloth: Grid, asked: Selvedge?) -> Bool {
-  if asked is some(columns) {
-    every row in 0..cloth.height() {
-      every column in 0..cloth.width {
-        if column + 1 <= columns or column + 1 > cloth.width - columns {
-          cloth.rows[row][column] == (((row + 1) + (column + 1)) % 2 == 0)
-        }
-      }
-    }
+  every row in 0..cloth.height() {
+    every column in 0..cloth.width { allows(asked, cloth, row, column) }
   }
 }
 
