@@ -1,8 +1,8 @@
 import ../floats { FloatLimits }
 import ../repeat { once }
 import ../samples {
-  drawn, fewest_possible, random_grid, random_repeat, random_setup, tiny_brief, tiny_repeated_brief,
-  unprotected,
+  drawn, fewest_possible, random_grid, random_repeat, random_setup, tiny_brief, tiny_edged_brief,
+  tiny_repeated_brief, unprotected,
 }
 
 fn fewest_found(brief: Brief) -> Int? {
@@ -44,7 +44,7 @@ test "odd briefs" {
   expect fewest_found(unprotected(drawn("#.# .##"), 1, 1, Int.max_value())) == 2
 }
 
-// The search isn't exact, so these three use fixed seeds. They guard its quality against later
+// The search isn't exact, so these five use fixed seeds. They guard its quality against later
 // edits.
 test "on tiny designs, it does as well as trying every cloth" {
   set_time_limit(120s)
@@ -55,6 +55,12 @@ test "on tiny designs, it does as well as trying every cloth" {
 test "on tiny repeats, it does as well as trying every cloth" {
   set_time_limit(120s)
   brief = tiny_repeated_brief(each(0..60))
+  expect fewest_found(brief) == fewest_possible(brief)
+}
+
+test "around a tiny selvedge, it does as well as trying every cloth" {
+  set_time_limit(120s)
+  brief = tiny_edged_brief(each(0..100))
   expect fewest_found(brief) == fewest_possible(brief)
 }
 
@@ -72,6 +78,25 @@ test "a cloth that fits is recovered from under stray marks" {
       (row, at) => motifs.rows[row][at] and not strays.rows[row][at],
     ),
     max_float: FloatLimits { warp: longest_float(cloth.transposed()), weft: longest_float(cloth) },
+  }
+
+  expect fewest_found(brief) is some(changed) and changed <= strays.marked_count()
+}
+
+test "so is one whose selvedge was drawn over" {
+  set_time_limit(120s)
+  var rng = random.new(each(0..4))
+
+  // Odd rows have three pedals and even ones the other three, so the selvedge adds just two shafts.
+  inner = random_setup(edit rng, 24, 16, 4, 6)
+  pedal_order = List.filled_by(24, row => Size(2 * rng.below(3) + row % 2))
+  cloth = selvedge.draw_on(2, Setup { ..inner, pedal_order }.weave())
+  cells = List.filled_by(24 * 16, at => rng.chance(if 2 <= at % 16 < 14 { 0.1 } else { 0.5 }))
+  strays = Grid.filled_by(24, 16, (row, column) => cells[row * 16 + column])
+  brief = Brief {
+    ..unprotected(cloth.differences(strays), 6, 6, 1),
+    max_float: FloatLimits { warp: longest_float(cloth.transposed()), weft: longest_float(cloth) },
+    selvedge: 2,
   }
 
   expect fewest_found(brief) is some(changed) and changed <= strays.marked_count()
@@ -95,6 +120,19 @@ test "so does a repeat, unless it rules out every cloth" (seed: u32) {
   brief = Brief {
     ..unprotected(random_grid(edit rng, height, width, 0.7), 2, 2, rng.between(1, 3)),
     repeat: random_repeat(edit rng, height, width),
+  }
+
+  var search = Search.new()
+  expect (search.run_round(brief) is none) == not obstacle.find_all(brief).is_empty()
+}
+
+test "so does a selvedge, with or without a repeat" (seed: u32, edge: Selvedge, repeats: Bool) {
+  var rng = random.new(seed)
+  (height, width) = (rng.between(1, 6), rng.between(1, 18))
+  brief = Brief {
+    ..unprotected(random_grid(edit rng, height, width, 0.7), 2, 2, rng.between(1, 3)),
+    repeat: if repeats { random_repeat(edit rng, height, width) } else { none },
+    selvedge: edge,
   }
 
   var search = Search.new()
