@@ -42,6 +42,7 @@ data Call is Json {
   max_float: Limits? = none,
   loom: Loom? = none,
   repeat: Repeat? = none,
+  selvedge: Int? = none,
 }
 
 type Client { socket: net.Conn, lines: streams.LineReader }
@@ -190,7 +191,7 @@ fn check_largest_repeats(port: net.Port) {
 }
 
 // Fits the largest grid, of twill diamonds with protected centers, to three looms at once. The
-// first loom also gets it as the longest repeat.
+// first loom also gets it as the longest repeat, and the second with the widest selvedge.
 fn check_largest_fits(port: net.Port) {
   distance = List.filled_by(64, at => (at - 32).abs())
   design =
@@ -210,8 +211,11 @@ fn check_largest_fits(port: net.Port) {
   }
 
   repeated = Call { ..running["8"], id: "repeat", repeat: longest_repeat }
-  client.send(repeated)
-  running[repeated.id] = repeated
+  edged = Call { ..running["12"], id: "selvedge", repeat: longest_repeat, selvedge: 8 }
+  for call in [repeated, edged] {
+    client.send(call)
+    running[call.id] = call
+  }
 
   while not running.is_empty() {
     reply = client.receive()
@@ -250,6 +254,15 @@ fn check_suggestion(call: Call, reply: Reply) {
 
   columns = draw(width, height, (x, y) => cloth[y][x] == '#')
   ensure(are_tight(columns, limits.warp) and are_tight(cloth, limits.weft), "a thread is loose")
+
+  if call.selvedge is some(edge) {
+    (odd, even) =
+      (draw(1, height, (_, y) => y % 2 == 0)[0], draw(1, height, (_, y) => y % 2 == 1)[0])
+    for x in 1..=width {
+      if x > edge and x <= width - edge { continue }
+      ensure(columns[x - 1] == if x % 2 == 1 { odd } else { even }, "the selvedge is ragged")
+    }
+  }
 
   repeat = call.repeat else return ensure(reply.strip is none, "a lone grid has a strip")
   check_strip(repeat, reply)
