@@ -2,7 +2,7 @@
 import ./floats { FloatLimits }
 import ./grid { Grid }
 import ./repeat { Repeat }
-import ./selvedge { Selvedge }
+import ./selvedge { Selvedge, is_in_selvedge }
 
 // Far more than a loom with pedals has.
 pub type PartCount = Int where 1 <= it <= 64
@@ -19,8 +19,16 @@ pub data Brief {
 } where design.width > 0 and design.height() > 0 and protected.has_shape_of(design)
 
 // The same brief with the selvedge drawn in and protected, like one more motif. Unless that alters
-// a protected cell, the same cloths meet both, and each has the same number of changes fewer.
+// a protected cell, the same cloths meet both briefs, and they rank alike by their changes.
 pub fn Brief.pin(self, edge: Selvedge) -> Brief {
+  claim result.design == selvedge.draw_on(edge, @design)
+  claim every row in 0..@design.height() {
+    every column in 0..@design.width {
+      result.protected.rows[row][column]
+        == (@protected.rows[row][column] or is_in_selvedge(edge, @design.width, column))
+    }
+  }
+
   protected = Grid.filled_by(@design.height(), @design.width, (row, column) => {
     @protected.rows[row][column] or selvedge.covers(edge, @design, column)
   })

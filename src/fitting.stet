@@ -65,6 +65,10 @@ fn stream_suggestions(job: Job) -> Done? {
     done.outcome is :impossible
   }
 
+  claim if result is some(done) and obstacle.has_protected_clash(job.brief) {
+    done.outcome is :impossible
+  }
+
   claim if result is some(done) and done.outcome is :impossible {
     any found: List<Obstacle> {
       not found.is_empty()

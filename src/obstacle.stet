@@ -1,7 +1,11 @@
 // Spots briefs that no cloth can meet, so that the designer learns at once what to give up. It
 // doesn't spot them all.
+part proofs/obstacle
+
 import ./brief { Brief }
-import ./floats { Length, is_held_down, is_hopeless, stays_hopeless, stays_on_one_face }
+import ./floats {
+  Length, is_held_down, is_hopeless, plain_thread_holds, stays_hopeless, stays_on_one_face,
+}
 import ./grid { Grid, columns_of, is_blank }
 import ./repeat { Copies, Repeat, first_copy, repeated }
 import ./selvedge { Selvedge }
@@ -119,8 +123,13 @@ pub fn find_all(brief: Brief) -> List<Obstacle> {
 
   claim result.has(:loose_down) == is_true_of(:loose_down, brief)
   claim result.has(:loose_across) == is_true_of(:loose_across, brief)
-  claim if is_blank(brief.protected) and brief.selvedge is none {
+
+  // A selvedge alone is only trouble for a loom with a single shaft or pedal.
+  claim if is_blank(brief.protected)
+      and (brief.selvedge is none or (brief.loom.shafts >= 2 and brief.loom.pedals >= 2)) {
     result.is_empty() == not has_hopeless_repeat(brief)
+  } by {
+    if result.first() is some(obstacle) { spares_plain_weave(obstacle, brief) }
   }
 
   claim if has_protected_clash(brief) { result.any(one => one is :protected_in_selvedge(_, _)) }

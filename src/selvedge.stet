@@ -4,9 +4,14 @@ import ./grid { Grid }
 // How many columns it takes at each side.
 pub type Selvedge = Int where 1 <= it <= 8
 
-// The cell is as any selvedge would have it. README.md counts rows and columns from 1.
+// This and `allows` follow README.md, which counts rows and columns from 1.
+pub spec fn is_in_selvedge(columns: Selvedge, width: Int, column: Int) -> Bool {
+  column + 1 <= columns or column + 1 > width - columns
+}
+
+// The cell is as any selvedge would have it.
 pub spec fn allows(asked: Selvedge?, cloth: Grid, row: Int, column: Int) -> Bool {
-  if asked is some(columns) and (column + 1 <= columns or column + 1 > cloth.width - columns) {
+  if asked is some(columns) and is_in_selvedge(columns, cloth.width, column) {
     cloth.rows[row][column] == (((row + 1) + (column + 1)) % 2 == 0)
   }
 }
@@ -19,6 +24,8 @@ pub spec fn has_selvedge(cloth: Grid, asked: Selvedge?) -> Bool {
 
 // Says whether this column of the grid is in the selvedge.
 pub fn covers(selvedge: Selvedge, grid: Grid, column: Int) -> Bool {
+  claim result == is_in_selvedge(selvedge, grid.width, column)
+
   column < selvedge or column >= grid.width - selvedge
 }
 
@@ -26,6 +33,12 @@ pub fn covers(selvedge: Selvedge, grid: Grid, column: Int) -> Bool {
 pub fn draw_on(selvedge: Selvedge, grid: Grid) -> Grid {
   claim result.has_shape_of(grid) and has_selvedge(result, selvedge)
   claim (result == grid) == has_selvedge(grid, selvedge)
+  claim every row in 0..grid.height() {
+    every column in 0..grid.width {
+      is_in_selvedge(selvedge, grid.width, column)
+        or result.rows[row][column] == grid.rows[row][column]
+    }
+  }
 
   Grid.filled_by(grid.height(), grid.width, (row, column) => {
     if covers(selvedge, grid, column) { row % 2 == column % 2 } else { grid.rows[row][column] }

@@ -60,6 +60,13 @@ pub fn Search.run_round(edit self, brief: Brief) -> Suggestion? {
     result is some(found) and found.grid == brief.design and found.changed == 0
   }
 
+  // And one that only lacks its selvedge comes back with just that drawn in.
+  claim if (old self).is_new() and brief.selvedge is some(edge) {
+    if any setup: Setup { solves(brief, setup, selvedge.draw_on(edge, brief.design)) } {
+      result is some(found) and found.grid == selvedge.draw_on(edge, brief.design)
+    }
+  }
+
   claim if (old self).is_new() and allows_plain_weave(brief) { result is not none }
 
   // The search aims at the design with its selvedge, but what it finds is held to the brief itself.
