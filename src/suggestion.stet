@@ -24,6 +24,7 @@ pub fn Suggestion.vet(brief: Brief, take cloth: Grid) -> Suggestion? {
   claim if result is some(suggestion) { suggestion.grid == cloth and meets(suggestion, brief) }
 
   if brief.selvedge is some(edge) and selvedge.draw_on(edge, cloth) != cloth { return none }
+  prove has_selvedge(cloth, brief.selvedge)
 
   setup = Setup.derive(cloth)
   if setup.shafts() > brief.loom.shafts or setup.pedals() > brief.loom.pedals { return none }
