@@ -3,6 +3,7 @@
 import random { Rng }
 import ../brief { Brief }
 import ../repeat { Repeat }
+import ../selvedge
 import ../setup { Setup }
 import ./moves { Costs }
 
@@ -52,10 +53,20 @@ pub fn polish(brief: Brief, take rough: Setup, edit rng: Rng) -> Trial {
 // Low prices find fewer changes, and high ones keep a rough setup's good structure, so they vary.
 fn opening_costs(brief: Brief, edit rng: Rng) -> Costs {
   protected_cost = change_cost << rng.between(1, 6)
+
+  // A selvedge cell has to outweigh its whole row, or a wide row would take a pedal that spoils it.
+  selvedge_cost = 4 * change_cost * brief.design.width
   lifting = List.filled_by(
     brief.design.height(),
     row => List.filled_by(brief.design.width, column => {
-      cost = if brief.protected.rows[row][column] { protected_cost } else { change_cost }
+      cost = if not brief.protected.rows[row][column] {
+        change_cost
+      } else if brief.selvedge is some(edge) and selvedge.covers(edge, brief.design, column) {
+        selvedge_cost
+      } else {
+        protected_cost
+      }
+
       if brief.design.rows[row][column] { -cost } else { cost }
     }),
   )
