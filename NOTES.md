@@ -32,6 +32,7 @@
 - A `selvedge` on `draft` or `floats` is refused even if it's null, as any unknown field is.
 - With nothing protected, a loom with at least two shafts and two pedals always gets a suggestion, however many changes that takes, with or without a selvedge. The exceptions are the two `impossible` repeats in README.md.
 - If both the repeat and the protected cells rule out every cloth, the reason names both.
+- A reason also names any protected cell that the selvedge would change, but only the first, reading row by row. Otherwise it only blames the selvedge if nothing else was found to blame.
 - The same `fit` always gets the same suggestions, however busy the server is.
 - A call with an unknown field is refused, so a misspelled `protected` can't leave a motif unprotected.
 - A `fit` is refused if one with its id is running on that connection, and a `cancel` if none is.

@@ -39,12 +39,12 @@ Suggestions arrive as they're found, each with fewer changes than the last. `cha
 | `outcome` | Meaning |
 |-|-|
 | `found` | The last suggestion is the best that was found. A smaller change may exist. |
-| `impossible` | The protected cells or the repeat rule out every cloth. `reason` says which rows or columns do, or names `down` or `across`. |
+| `impossible` | The protected cells, the selvedge or the repeat rule out every cloth. `reason` says which rows or columns do, or names `down` or `across`. |
 | `none_found` | The search found nothing, though something may exist. |
 | `canceled` | You sent `{"id":"ama","call":"cancel"}`. |
 | `failed` | A fault in the server stopped the search. |
 
-A fit takes about a second for a 40 by 40 motif, and five for a strip of 1,024 by 256. The worst that we tried took 45, or 50 with a repeat.
+A fit takes about a second for a 40 by 40 motif, and five for a strip of 1,024 by 256. The worst that we tried took 45, or 50 with a repeat or a selvedge.
 
 ### repeat: weaving a motif many times
 `draft`, `floats` and `fit` take an optional `repeat`. Without it, the grid is the whole strip. `down` repeats the rows and `across` the columns, and one that's left out means once. Each needs `times`, from 1 to 10,000, and `way`. Three times `straight` turns lines 1 2 3 into 1 2 3 1 2 3 1 2 3, and three times `mirror` gives 1 2 3 2 1 2 3. A single line can't be mirrored.
@@ -66,6 +66,17 @@ Drafts and suggestions describe one copy, and add `strip`. That has the strip's 
 
 Two straight repeats are `impossible` on any loom: an odd number of lines woven more than once, where the threads that cross them have a limit of 1, and a single line woven more times than that limit.
 
+### selvedge: a firm edge
+`fit` takes an optional `selvedge`, from 1 to 8. That many columns at each side of the grid become plain weave: `#` where a cell's row and column add up to an even number, and `.` elsewhere. The rest of the cloth is fitted around them, and the cells that they alter are counted like any others.
+
+    > {"id":"f","call":"fit","grid":["##..##",".##..#","..##..","#..##."],"max_float":{"warp":3,"weft":3},"loom":{"shafts":8,"pedals":8},"selvedge":1}
+    < {"reply":"suggestion","id":"f","changed":4,"changes":[".....#","......","#.....","#....#"],"grid":["##..#.",".##..#","#.##..","...###"],"setup":{"shafts":6,"pedals":4,"threading":[1,2,3,4,5,6],"tie_up":["##..#.",".##..#","#.##..","...###"],"pedal_order":[1,2,3,4]}}
+    < {"reply":"done","id":"f","outcome":"found"}
+
+If the two sides meet, the whole grid is plain weave. With a `repeat`, every copy has the selvedge.
+
+Protected cells still never change. If the selvedge would change one, the fit is `impossible`, and `reason` names the first such cell.
+
 ### Errors and limits
 
     > {"id":"c","call":"draft","grid":["#.","#"]}
@@ -80,22 +91,23 @@ You may send 16 MiB of calls before you read any reply, which is enough for 16 o
 ## What's proved
 The proofs run from the JSON line of a call to the reply that's made for it. They rely on Stet's JSON library, and don't rule out a panic, which would end one fit or one connection.
 
-- **Reading a call.** A valid call's grid is never refused, up to the limits above, and a mirror of a single line always is. A grid is read cell for cell. A fit works on just the grid, repeat, loom, limits and protected cells that you sent, and with no `protected`, nothing is.
+- **Reading a call.** A valid call's grid is never refused, up to the limits above, and a mirror of a single line always is. A grid is read cell for cell. A fit works on just the grid, repeat, selvedge, loom, limits and protected cells that you sent, and with no `protected`, nothing is.
 - **Drafts.** The setup weaves your grid exactly. No setup that presses one pedal at a time does so with fewer shafts or pedals, given that every thread is on a shaft.
 - **Floats.** The reply lists each float that's too long in the strip once, with its row, column, face, greatest length and `seam`, and lists no other.
 - **Strips.** A `strip`'s rows, columns, heddles and altered cells are those of the strip written out in full. A call with no `repeat` gets none.
-- **Suggestions.** The search isn't proved. Instead each cloth that it proposes is checked at run time, and that check is proved to pass just the cloths that meet your call. So each suggestion's line has your fit's id, and a setup that weaves its grid within your loom. It keeps the protected cells, leaves no thread of the strip loose for too long, seams included, and marks and counts exactly the altered cells.
+- **Suggestions.** The search isn't proved. Instead each cloth that it proposes is checked at run time, and that check is proved to pass just the cloths that meet your call. So each suggestion's line has your fit's id, and a setup that weaves its grid within your loom. It keeps the protected cells, has any selvedge that you asked for on both sides, leaves no thread of the strip loose for too long, seams included, and marks and counts exactly the altered cells.
 - **Numbering.** In drafts and suggestions, shafts and pedals are numbered in the order of their first use.
-- **`impossible`** is only said if no setup for that loom weaves a cloth that meets your call. The rows or columns that the server picks for its `reason` really do clash, or hold a protected float that's too long in the strip. It picks `down` or `across` just if that's one of the two impossible repeats, and those always end as `impossible` unless the fit is canceled or fails. Writing them out in words is only tested.
-- **Getting an answer.** If your design's strip already meets the call, the search's first round returns it unchanged. With nothing protected and at least two shafts and two pedals, a fit never ends as `impossible` or `none_found`, apart from those two repeats. A search that runs to its end reports `found` just if it made a suggestion.
+- **`impossible`** is only said if no setup for that loom weaves a cloth that meets your call. The rows or columns that the server picks for its `reason` really do clash, or hold a protected float that's too long in the strip, counting the selvedge's cells as protected where it says so. It picks `down` or `across` just if that's one of the two impossible repeats, and those always end as `impossible` unless the fit is canceled or fails. So does a selvedge that would change a protected cell, and the cell that's picked is such a one. Writing them out in words is only tested.
+- **Getting an answer.** If your design's strip already meets the call, the search's first round returns it unchanged, and if it only lacks its selvedge, with just that drawn in. With nothing protected and at least two shafts and two pedals, a fit never ends as `impossible` or `none_found`, apart from those two repeats, with or without a selvedge. A search that runs to its end reports `found` just if it made a suggestion.
 - **Keeping fits apart.** A valid fit gets a place unless its id is in use or 16 are running, and it's refused just if it gets none. Nothing is queued for it after its `done`, even if its id is used again, and a `cancel` ends no fit but the one that it names.
 
 ## What's only tested
-- That the search finds small changes: against trying every cloth on tiny designs and repeats, and against known answers on larger ones.
+- That the search finds small changes: against trying every cloth on tiny designs, repeats and selvedges, and against known answers on larger ones.
 - That each suggestion has fewer changes than the last. That's proved of one round, but not of handing the best count on to the next.
 - That a fit with protected cells finds a suggestion when one exists. It doesn't always.
 - That a protected float that's too long in the strip is spotted, and that clashing motifs are. Not all hopeless calls are, and the rest end as `none_found`.
 - That a repeat's other bad values and fields are refused, and that a direction that's left out means once.
+- That a bad `selvedge` is refused, as is one on `draft` or `floats`, and that a null one is as if left out.
 - That the largest grids can be repeated 10,000 times each way. That time and memory don't grow with `times` was only measured.
 - That a fit gets the same suggestions on a busy server.
 - When a fit ends as `canceled` or `failed`, and that a failed one harms no other.
