@@ -89,19 +89,31 @@ A grid may have 262,144 cells, and 4,096 on a side, however often it's repeated.
 You may send 16 MiB of calls before you read any reply, which is enough for 16 of the largest fits. But if replies fill the connection and you read none for a minute, it's closed with no message, even if you're still sending. So on a slow link, read as you send.
 
 ## What's proved
-The proofs run from the JSON line of a call to the reply that's made for it. They rely on Stet's JSON library, and don't rule out a panic, which would end one fit or one connection.
+The proofs run from the JSON line of a call to the reply that's made for it, apart from what the next section lists. They rely on Stet's JSON library, and don't rule out a panic, which would end one fit or one connection. They take it that each row uses one pedal, and that every thread is on one shaft.
 
-- **Reading a call.** A valid call's grid is never refused, up to the limits above, and a mirror of a single line always is. A grid is read cell for cell. A fit works on just the grid, repeat, selvedge, loom, limits and protected cells that you sent, and with no `protected`, nothing is.
-- **Drafts.** The setup weaves your grid exactly. No setup that presses one pedal at a time does so with fewer shafts or pedals, given that every thread is on a shaft.
+- **Reading a call.** A valid call's grid is never refused, up to the limits above, and a mirror of a single line always is. A grid is read cell for cell. A fit works on just the grid, repeat, selvedge, loom, limits and protected cells that you sent. If you leave out `protected`, no cell is protected.
+- **Drafts.** The setup weaves your grid exactly, and no setup does so with fewer shafts or pedals.
 - **Floats.** The reply lists each float that's too long in the strip once, with its row, column, face, greatest length and `seam`, and lists no other.
-- **Strips.** A `strip`'s rows, columns, heddles and altered cells are those of the strip written out in full. A call with no `repeat` gets none.
-- **Suggestions.** The search isn't proved. Instead each cloth that it proposes is checked at run time, and that check is proved to pass just the cloths that meet your call. So each suggestion's line has your fit's id, and a setup that weaves its grid within your loom. It keeps the protected cells, has any selvedge that you asked for on both sides, leaves no thread of the strip loose for too long, seams included, and marks and counts exactly the altered cells.
+- **Strips.** A `strip`'s rows, columns, heddles and altered cells are those of the strip written out in full. A call with no `repeat` gets no `strip`.
+- **Suggestions.** How good the search's cloths are isn't proved. But each is checked before it's sent, and that check is proved to pass just the cloths that meet your call. So every suggestion:
+  - has your fit's id, and a setup that weaves its grid within your loom
+  - keeps the protected cells
+  - leaves no thread of the strip loose for too long, seams included
+  - marks and counts exactly the altered cells
+  - has any selvedge that you asked for, on both sides of its grid. That doesn't make it plain weave across a seam: if an odd number of rows is repeated `straight` down, the edge threads stay on one face for two rows at each seam.
 - **Numbering.** In drafts and suggestions, shafts and pedals are numbered in the order of their first use.
-- **`impossible`** is only said if no setup for that loom weaves a cloth that meets your call. The rows or columns that the server picks for its `reason` really do clash, or hold a protected float that's too long in the strip, counting the selvedge's cells as protected where it says so. It picks `down` or `across` just if that's one of the two impossible repeats, and those always end as `impossible` unless the fit is canceled or fails. So does a selvedge that would change a protected cell, and the cell that's picked is such a one. Writing them out in words is only tested.
-- **Getting an answer.** If your design's strip already meets the call, the search's first round returns it unchanged, and if it only lacks its selvedge, with just that drawn in. With nothing protected and at least two shafts and two pedals, a fit never ends as `impossible` or `none_found`, apart from those two repeats, with or without a selvedge. A search that runs to its end reports `found` just if it made a suggestion.
-- **Keeping fits apart.** A valid fit gets a place unless its id is in use or 16 are running, and it's refused just if it gets none. Nothing is queued for it after its `done`, even if its id is used again, and a `cancel` ends no fit but the one that it names.
+- **`impossible`** is only said if no setup for that loom weaves a cloth that meets your call.
+- **Reasons.** Whatever the search blames for an `impossible` really is at fault:
+  - Rows or columns either need more pedals or shafts than the loom has, or hold a protected float that's too long in the strip. If the reason mentions the selvedge, its cells count as protected.
+  - `down` or `across` is one of the two impossible repeats. The search always spots those.
+  - A cell is a protected one that the selvedge would change. If there's such a cell, the search always spots one.
+- **Getting an answer.** With nothing protected and at least two shafts and two pedals, a fit never ends as `impossible` or `none_found`, apart from the two impossible repeats. That holds with or without a selvedge.
+- **The search's results.** If your design already meets the call, the search returns it unchanged. If it only lacks its selvedge, the search returns it with just that drawn in. A search that runs to its end reports `found` if it made a suggestion, and never otherwise.
+- **Keeping fits apart.** A valid fit is accepted unless its id is in use or 16 are running, and then it's refused. Nothing is queued for a fit after its `done`, even if its id is used again. A `cancel` ends no fit but the one that it names.
 
 ## What's only tested
+- That the search's results and reasons, as described above, are passed on to you unaltered. It's proved that each suggestion and each `impossible` that you get is true, but not that a `done` has the search's own `outcome` and `reason`.
+- The wording of a `reason`, and that the protected cell that it names in a selvedge is the first.
 - That the search finds small changes: against trying every cloth on tiny designs, repeats and selvedges, and against known answers on larger ones.
 - That each suggestion has fewer changes than the last. That's proved of one round, but not of handing the best count on to the next.
 - That a fit with protected cells finds a suggestion when one exists. It doesn't always.
