@@ -386,6 +386,35 @@ test "a selvedge never changes a protected cell" with scenarios {
   })
 }
 
+test "a selvedge that would be ragged at a seam makes a fit impossible" with scenarios {
+  with_server(() => {
+    for rows in ["### ### ###", "###"] {
+      reason =
+        reason_against(repeating(edged_call(rows, "1", 2, 4, 4), [copies("down", 2, "straight")]))
+      expect reason.contains(`"down"`) and reason.contains("selvedge")
+      expect reason.contains("an even number of rows would cure")
+    }
+  })
+}
+
+test "any other repeat keeps its selvedge" with scenarios {
+  with_server(() => {
+    odd = edged_call("### ### ###", "1", 2, 4, 4)
+    for direction in [
+      copies("down", 2, "mirror"),
+      copies("down", 1, "straight"),
+      copies("across", 2, "straight"),
+    ] {
+      best = last_suggestion(repeating(odd, [direction]))
+      expect best.contains(`"a","changed":4,`) and best.contains(`"grid":["#.#",".#.","#.#"]`)
+    }
+
+    even = edged_call("### ### ### ###", "1", 2, 4, 4)
+    best = last_suggestion(repeating(even, [copies("down", 2, "straight")]))
+    expect best.contains(`"a","changed":6,`) and best.contains(`"grid":["#.#",".#.","#.#",".#."]`)
+  })
+}
+
 test "a bad selvedge is refused, and the connection carries on" with scenarios {
   with_server(() => {
     for value in ["0", "9", "-1", "1.5", "true", `"1"`, "[1]"] {
