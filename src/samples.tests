@@ -107,7 +107,7 @@ pub fn fewest_possible(brief: Brief) -> Int? {
     cloth = design ^ changes
     rows = List.filled_by(height, y => List.filled_by(width, x => (cloth >> (y * width + x)) & 1))
     columns = List.filled_by(width, x => rows.map(row => row[x]))
-    if has_plain_edges(columns, brief.selvedge else 0)
+    if has_plain_edges(columns, row_order, brief.selvedge else 0)
         and can_weave(columns, row_order, brief.loom.shafts, brief.max_float.warp)
         and can_weave(rows, column_order, brief.loom.pedals, brief.max_float.weft) {
       fewest = changed
@@ -117,10 +117,11 @@ pub fn fewest_possible(brief: Brief) -> Int? {
   fewest
 }
 
-fn has_plain_edges(columns: [List<Int>], count: Int) -> Bool {
+fn has_plain_edges(columns: [List<Int>], row_order: [Int], count: Int) -> Bool {
   numbers = List.filled_by(columns.size, at => at + 1)
-  numbers.first_items(count).all(x => is_plain(columns[x - 1], x))
-    and numbers.last_items(count).all(x => is_plain(columns[x - 1], x))
+  (numbers.first_items(count) + numbers.last_items(count)).all(
+    x => is_plain(row_order.map(row => columns[x - 1][row]), x)
+  )
 }
 
 fn is_plain(cells: [Int], column: Int) -> Bool {

@@ -1,5 +1,6 @@
 // The columns of plain weave at each side of a grid, which give a strip a firm edge.
-import ./grid { Grid }
+import ./grid { Grid, columns_of }
+import ./repeat { Copies, repeated }
 
 // How many columns it takes at each side.
 pub type Selvedge = Int where 1 <= it <= 8
@@ -19,6 +20,18 @@ pub spec fn allows(asked: Selvedge?, cloth: Grid, row: Int, column: Int) -> Bool
 pub spec fn has_selvedge(cloth: Grid, asked: Selvedge?) -> Bool {
   every row in 0..cloth.height() {
     every column in 0..cloth.width { allows(asked, cloth, row, column) }
+  }
+}
+
+// Each thread of any selvedge is plain weave from the strip's first row to its last, seams
+// included.
+pub spec fn has_firm_edges(cloth: Grid, asked: Selvedge?, down: Copies) -> Bool {
+  every column in 0..cloth.width {
+    if asked is some(columns) and is_in_selvedge(columns, cloth.width, column) {
+      every row, cell in repeated(columns_of(cloth)[column], down) {
+        cell == (((row + 1) + (column + 1)) % 2 == 0)
+      }
+    }
   }
 }
 

@@ -4,7 +4,7 @@ import ./brief { Brief }
 import ./floats { is_held_down }
 import ./grid { Grid, columns_of }
 import ./repeat { Repeat, repeated }
-import ./selvedge { has_selvedge }
+import ./selvedge { has_firm_edges, has_selvedge }
 import ./setup { Setup, is_numbered_by_first_use, weaves }
 
 pub type Suggestion {
@@ -42,6 +42,7 @@ pub spec fn meets(suggestion: Suggestion, brief: Brief) -> Bool {
     and fits_loom(brief, suggestion.setup)
     and keeps_motifs(brief, suggestion.grid)
     and has_selvedge(suggestion.grid, brief.selvedge)
+    and has_firm_edges(suggestion.grid, brief.selvedge, Repeat.or_once(brief.repeat).down)
     and counts_every_change(brief.design, suggestion)
     and has_no_loose_thread(brief, suggestion.grid)
 }
@@ -59,6 +60,7 @@ pub spec fn solves(brief: Brief, setup: Setup, cloth: Grid) -> Bool {
     and fits_loom(brief, setup)
     and keeps_motifs(brief, cloth)
     and has_selvedge(cloth, brief.selvedge)
+    and has_firm_edges(cloth, brief.selvedge, Repeat.or_once(brief.repeat).down)
     and has_no_loose_thread(brief, cloth)
 }
 
