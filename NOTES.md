@@ -1,8 +1,5 @@
 # Notes
 
-## Open questions
-- What should happen if a cell in the selvedge is protected, and isn't drawn as plain weave? The ticket makes those columns plain weave "whatever I drew there", but SPEC.md says that protected cells never change. Rules 3 and 10 can't both be met by any cloth, so for now the fit ends as `impossible`, and its `reason` names the first such cell.
-
 ## Rules that must always hold
 1. If I weave a setup that I was sent, I get exactly the grid that goes with it.
 2. A suggestion never needs more shafts or pedals than the weaver's loom has.
@@ -13,7 +10,7 @@
 7. I'm never told that my design needs more shafts or pedals than it does.
 8. I'm only told that a fit is impossible if it is, and the rows or columns that are named really are the trouble.
 9. A strip's sizes, heddles and altered cells are what I'd count if I wove it all.
-10. When I ask for a selvedge, every suggestion that I'm sent has it, on both sides.
+10. When I ask for a selvedge, every suggestion that I'm sent has it on both sides, as plain weave down the whole strip, seams included.
 
 ## Other rules
 - Each row takes one pedal, and each thread one shaft.
@@ -30,9 +27,9 @@
 - A design that already fits, with no loose thread in its strip, comes back as a suggestion with no changes. With a `selvedge`, a design that fits once the selvedge is drawn in comes back with just those changes.
 - The selvedge is part of the cloth: its altered cells are counted, it takes shafts and pedals, and its cells count toward floats.
 - A `selvedge` on `draft` or `floats` is refused even if it's null, as any unknown field is.
-- With nothing protected, a loom with at least two shafts and two pedals always gets a suggestion, however many changes that takes, with or without a selvedge. The exceptions are the two `impossible` repeats in README.md.
-- If both the repeat and the protected cells rule out every cloth, the reason names both.
-- A reason also names any protected cell that the selvedge would change, but only the first, reading row by row. Otherwise it only blames the selvedge if nothing else was found to blame.
+- With nothing protected, a loom with at least two shafts and two pedals always gets a suggestion, however many changes that takes, with or without a selvedge. The exceptions are the three `impossible` repeats in README.md.
+- If both the repeat and the protected cells rule out every cloth, the reason names both. It also names each kind of `impossible` repeat that applies.
+- A reason also names any protected cell that the selvedge would change, but only the first, reading row by row. Apart from that cell and ragged seams, it only blames the selvedge if nothing else was found to blame.
 - The same `fit` always gets the same suggestions, however busy the server is.
 - A call with an unknown field is refused, so a misspelled `protected` can't leave a motif unprotected.
 - A `fit` is refused if one with its id is running on that connection, and a `cancel` if none is.

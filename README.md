@@ -64,7 +64,10 @@ A fit mends the seams too, and alters every copy alike:
 
 Drafts and suggestions describe one copy, and add `strip`. That has the strip's `rows` and `columns`, its `heddles` (the lengthwise threads on each shaft) and, in a suggestion, all of its `changed` cells.
 
-Two straight repeats are `impossible` on any loom: an odd number of lines woven more than once, where the threads that cross them have a limit of 1, and a single line woven more times than that limit.
+Three straight repeats are `impossible` on any loom:
+- an odd number of lines woven more than once, where the threads that cross them have a limit of 1
+- a single line woven more times than the limit of the threads that cross it
+- with a `selvedge`, an odd number of rows woven `down` more than once
 
 ### selvedge: a firm edge
 `fit` takes an optional `selvedge`, from 1 to 8. That many columns at each side of the grid become plain weave: `#` where a cell's row and column add up to an even number, and `.` elsewhere. The rest of the cloth is fitted around them, and the cells that they alter are counted like any others.
@@ -73,7 +76,7 @@ Two straight repeats are `impossible` on any loom: an odd number of lines woven 
     < {"reply":"suggestion","id":"f","changed":4,"changes":[".....#","......","#.....","#....#"],"grid":["##..#.",".##..#","#.##..","...###"],"setup":{"shafts":6,"pedals":4,"threading":[1,2,3,4,5,6],"tie_up":["##..#.",".##..#","#.##..","...###"],"pedal_order":[1,2,3,4]}}
     < {"reply":"done","id":"f","outcome":"found"}
 
-If the two sides meet, the whole grid is plain weave. With a `repeat`, every copy has the selvedge.
+If the two sides meet, the whole grid is plain weave. With a `repeat`, every copy has the selvedge, and it's plain weave down the whole strip. An odd number of rows woven `straight` down more than once would break it at every seam, so that's `impossible`. An even number of rows cures it, and so does a `mirror`.
 
 Protected cells still never change. If the selvedge would change one, the fit is `impossible`, and `reason` names the first such cell.
 
@@ -100,14 +103,14 @@ The proofs run from the JSON line of a call to the reply that's made for it, apa
   - keeps the protected cells
   - leaves no thread of the strip loose for too long, seams included
   - marks and counts exactly the altered cells
-  - has any selvedge that you asked for, on both sides of its grid. That doesn't make it plain weave across a seam: if an odd number of rows is repeated `straight` down, the edge threads stay on one face for two rows at each seam.
+  - has any selvedge that you asked for, on both sides of its grid, as plain weave down the whole strip, seams included
 - **Numbering.** In drafts and suggestions, shafts and pedals are numbered in the order of their first use.
 - **`impossible`** is only said if no setup for that loom weaves a cloth that meets your call.
 - **Reasons.** Whatever the search blames for an `impossible` really is at fault:
   - Rows or columns either need more pedals or shafts than the loom has, or hold a protected float that's too long in the strip. If the reason mentions the selvedge, its cells count as protected.
-  - `down` or `across` is one of the two impossible repeats. The search always spots those.
+  - `down` or `across` is one of the three impossible repeats. The search always spots those.
   - A cell is a protected one that the selvedge would change. If there's such a cell, the search always spots one.
-- **Getting an answer.** With nothing protected and at least two shafts and two pedals, a fit never ends as `impossible` or `none_found`, apart from the two impossible repeats. That holds with or without a selvedge.
+- **Getting an answer.** With nothing protected and at least two shafts and two pedals, a fit never ends as `impossible` or `none_found`, apart from the three impossible repeats. That holds with or without a selvedge.
 - **The search's results.** If your design already meets the call, the search returns it unchanged. If it only lacks its selvedge, the search returns it with just that drawn in. A search that runs to its end reports `found` if it made a suggestion, and never otherwise.
 - **Keeping fits apart.** A valid fit is accepted unless its id is in use or 16 are running, and then it's refused. Nothing is queued for a fit after its `done`, even if its id is used again. A `cancel` ends no fit but the one that it names.
 

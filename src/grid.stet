@@ -51,6 +51,9 @@ pub fn Grid.differences(self, other: Grid) -> Grid {
 // Says whether any cell is marked in both grids.
 pub fn Grid.overlaps(self, other: Grid) -> Bool {
   require @has_shape_of(other)
+  claim result == any row in 0..@height() {
+    any column in 0..@width { @rows[row][column] and other.rows[row][column] }
+  }
 
   for row, cells in @rows {
     for column, cell in cells {

@@ -16,6 +16,7 @@ import ./suggestion { is_impossible, solves }
 pub type Obstacle =
   | loose_down
   | loose_across
+  | ragged_seams
   | loose_column(Size)
   | loose_row(Size)
   | too_few_shafts(columns: List<Size>)
@@ -31,6 +32,8 @@ fn describe(obstacle: Obstacle, cells: Str) -> Text {
   match obstacle {
     :loose_down => `the repeat "down" leaves a thread loose in any cloth with this many rows`
     :loose_across => `the repeat "across" leaves a thread loose in any cloth with this many columns`
+    :ragged_seams =>
+      `the repeat "down" breaks the selvedge at every seam, which an even number of rows would cure`
     :loose_column(column) => "{cells} in column {column + 1} leave a thread loose"
     :loose_row(row) => "{cells} in row {row + 1} leave a thread loose"
     :too_few_shafts(columns) => "{cells} need a shaft for each of columns {listed(columns)}"
@@ -52,6 +55,10 @@ pub spec fn is_true_of(obstacle: Obstacle, brief: Brief) -> Bool {
   match obstacle {
     :loose_down => is_hopeless(down, design.height(), max_float.warp)
     :loose_across => is_hopeless(across, design.width, max_float.weft)
+    :ragged_seams => brief.selvedge is not none
+      and design.height() % 2 == 1
+      and down.way is :straight
+      and down.times > 1
     :loose_column(column) => column < design.width
       and protects_long_float(
         repeated(columns_of(design)[column], down),
@@ -82,7 +89,9 @@ pub spec fn selvedge_would_change(brief: Brief, row: Int, column: Int) -> Bool {
 }
 
 pub spec fn has_hopeless_repeat(brief: Brief) -> Bool {
-  is_true_of(:loose_down, brief) or is_true_of(:loose_across, brief)
+  is_true_of(:loose_down, brief)
+    or is_true_of(:loose_across, brief)
+    or is_true_of(:ragged_seams, brief)
 }
 
 pub spec fn has_protected_clash(brief: Brief) -> Bool {
@@ -113,7 +122,7 @@ spec fn must_all_differ(threads: [List<Bool>], protected: [List<Bool>], chosen: 
     }
 }
 
-// Returns each direction whose repeat is hopeless, the first trouble with the protected cells, and
+// Returns each way in which the repeat is hopeless, the first trouble with the protected cells, and
 // the first of them that the selvedge would change. Failing those, it counts the selvedge in.
 pub fn find_all(brief: Brief) -> List<Obstacle> {
   claim every obstacle in result { is_true_of(obstacle, brief) }
@@ -123,6 +132,7 @@ pub fn find_all(brief: Brief) -> List<Obstacle> {
 
   claim result.has(:loose_down) == is_true_of(:loose_down, brief)
   claim result.has(:loose_across) == is_true_of(:loose_across, brief)
+  claim result.has(:ragged_seams) == is_true_of(:ragged_seams, brief)
 
   // A selvedge alone is only trouble for a loom with a single shaft or pedal.
   claim if is_blank(brief.protected)
@@ -144,6 +154,7 @@ pub fn find_all(brief: Brief) -> List<Obstacle> {
     found.push(:loose_across)
   }
 
+  if brief.has_ragged_seams() { found.push(:ragged_seams) }
   if find(brief) is some(obstacle) { found.push(obstacle) }
 
   edge = brief.selvedge else return found
@@ -347,6 +358,7 @@ proof fn rules_out(obstacle: Obstacle, brief: Brief, setup: Setup, cloth: Grid) 
     match obstacle {
       :loose_down => stays_hopeless(columns_of(cloth)[0], down, max_float.warp)
       :loose_across => stays_hopeless(cloth.rows[0], across, max_float.weft)
+      :ragged_seams => selvedge.holds_unless_broken(cloth, brief.selvedge, down)
       :loose_column(column) => stays_loose(
         repeated(columns_of(design)[column], down),
         repeated(columns_of(protected)[column], down),

@@ -152,6 +152,17 @@ test "a protected float is named just if it's too long in the strip" {
     == (column.map(at => Obstacle.loose_column(at)) else row.map(at => Obstacle.loose_row(at)))
 }
 
+test "a selvedge's seams are blamed just if no cloth could keep it" {
+  rows = each(1..7)
+  brief = Brief {
+    ..unprotected(Grid.filled_by(rows, 2, (_, _) => true), 2, 2, 4),
+    repeat: Repeat { down: Copies { times: each(1..5), way: each(Way.all) } },
+    selvedge: 1,
+  }
+
+  expect find_all(brief) == if fewest_possible(brief) is none { [:ragged_seams] } else { [] }
+}
+
 test "a repeat is blamed just if no cloth could meet it" {
   (lines, limit) = (each(1..6), each(1..4))
   copies = Copies { times: each(1..5), way: each(Way.all) }

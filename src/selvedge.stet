@@ -1,6 +1,6 @@
 // The columns of plain weave at each side of a grid, which give a strip a firm edge.
 import ./grid { Grid, columns_of }
-import ./repeat { Copies, repeated }
+import ./repeat { Copies, first_copy, next_copies, repeated, source, strip_size }
 
 // How many columns it takes at each side.
 pub type Selvedge = Int where 1 <= it <= 8
@@ -32,6 +32,27 @@ pub spec fn has_firm_edges(cloth: Grid, asked: Selvedge?, down: Copies) -> Bool 
         cell == (((row + 1) + (column + 1)) % 2 == 0)
       }
     }
+  }
+}
+
+// Says whether each copy would begin on the face where the one before it ended.
+pub fn breaks_at_seams(down: Copies, rows: Size) -> Bool {
+  down.way is :straight and down.times > 1 and rows % 2 == 1
+}
+
+// A cloth's selvedge runs on through the strip, unless the repeat is of that kind.
+pub proof fn holds_unless_broken(cloth: Grid, asked: Selvedge?, down: Copies) {
+  require has_selvedge(cloth, asked), cloth.width > 0, cloth.height() > 0
+  claim has_firm_edges(cloth, asked, down)
+    == (asked is none or not breaks_at_seams(down, cloth.height()))
+
+  rows = cloth.height()
+  first_copy(down, rows)
+  if breaks_at_seams(down, rows) {
+    next_copies(down, rows, rows)
+    prove repeated(columns_of(cloth)[0], down)[rows] == cloth.rows[0][0]
+  } else {
+    prove every at in 0..strip_size(down, rows) { source(down, rows, at) % 2 == at % 2 }
   }
 }
 

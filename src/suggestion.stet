@@ -25,6 +25,8 @@ pub fn Suggestion.vet(brief: Brief, take cloth: Grid) -> Suggestion? {
 
   if brief.selvedge is some(edge) and selvedge.draw_on(edge, cloth) != cloth { return none }
   prove has_selvedge(cloth, brief.selvedge)
+  proof selvedge.holds_unless_broken(cloth, brief.selvedge, Repeat.or_once(brief.repeat).down)
+  if brief.has_ragged_seams() { return none }
 
   setup = Setup.derive(cloth)
   if setup.shafts() > brief.loom.shafts or setup.pedals() > brief.loom.pedals { return none }
@@ -32,6 +34,7 @@ pub fn Suggestion.vet(brief: Brief, take cloth: Grid) -> Suggestion? {
 
   changes = brief.design.differences(cloth)
   if changes.overlaps(brief.protected) { return none }
+  prove keeps_motifs(brief, cloth)
   changed = changes.marked_count()
   prove solves(brief, setup, cloth)  // This is the setup that the first claim says exists.
   Suggestion { grid: cloth, setup, changes, changed }

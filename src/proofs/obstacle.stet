@@ -21,7 +21,7 @@ proof fn spares_plain_weave(obstacle: Obstacle, brief: Brief) {
   Brief { design, protected, max_float, .. } = brief
   Repeat { down, across } = Repeat.or_once(brief.repeat)
   match obstacle {
-    :loose_down | :loose_across | :protected_in_selvedge(_, _) => {}
+    :loose_down | :loose_across | :ragged_seams | :protected_in_selvedge(_, _) => {}
     :loose_column(column) => plain_cells_hold(
       columns_of(design)[column],
       columns_of(protected)[column],

@@ -84,6 +84,7 @@ pub fn Search.run_round(edit self, brief: Brief) -> Suggestion? {
   if found is none and @rounds == 0 {
     plain = plain_weave(brief.design)
     proof plain_weave_holds(brief, plain)
+    proof selvedge.holds_unless_broken(plain, brief.selvedge, Repeat.or_once(brief.repeat).down)
     found = Suggestion.vet(brief, plain)
   }
 
