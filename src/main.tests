@@ -2,6 +2,7 @@
 import json
 import tasks
 import server/scenarios { checkpoint, close, send_sigterm, wait, write_bytes }
+import ./grid { Grid }
 import ./reply
 
 fn with_server(scenario: fn()) {
@@ -428,6 +429,30 @@ test "a bad selvedge is refused, and the connection carries on" with scenarios {
 
     expect ask(plain_call) == plain_reply
   })
+}
+
+// Draws 48 rows of 48, separated by spaces. Rows and columns count from 1.
+fn square(is_marked: fn(Int, Int) -> Bool) -> Text {
+  Grid.filled_by(48, 48, (row, column) => is_marked(row + 1, column + 1)).picture().join(" ")
+}
+
+fn fewest_changes(call: Str) -> Int { json.parse(last_suggestion(call)).at("changed").int() }
+
+test "a protected block of twill on a blank ground gets a suggestion" with scenarios {
+  set_time_limit(120s)
+  block = square((row, column) => row is 17..=32 and column is 17..=32)
+  design = square((row, column) => row is 17..=32 and column is 17..=32 and (row + column) % 16 < 8)
+  with_server(() => expect fewest_changes(motif_call(design, block, 8, 8, 16)) <= 1024)
+}
+
+test "so does one on a solid ground, which slants the other way" with scenarios {
+  set_time_limit(120s)
+  block = square((row, column) => row is 21..=28 and column is 19..=30)
+  design = square((row, column) => {
+    row is not 21..=28 or column is not 19..=30 or (row - column + 48) % 8 < 3
+  })
+
+  with_server(() => expect fewest_changes(motif_call(design, block, 5, 5, 8)) <= 1380)
 }
 
 test "a cancel ends a fit, and frees its id" with scenarios {
