@@ -31,6 +31,20 @@ pub fn random_setup(edit rng: Rng, height: Size, width: Size, shafts: Size, peda
   }
 }
 
+// A run of '#' and a run of '.', repeated along the first row from `start` cells in. Each next row
+// is the one above it, moved a column to the left or to the right.
+pub fn twill_cloth(height: Size, width: Size, runs: (Int, Int), start: Int, is_left: Bool) -> Grid {
+  var pattern = List.filled(runs.0, true) + List.filled(runs.1, false)
+  var rows = List<List<Bool>>()
+  for _ in 0..height {
+    rows.push(List.filled_by(width, column => pattern[(start + column) % pattern.size]))
+    cut = if is_left { 1 } else { pattern.size - 1 }
+    pattern = pattern[cut..] + pattern[..cut]
+  }
+
+  Grid.filled_by(height, width, (row, column) => rows[row][column])
+}
+
 // It only mirrors a grid that has lines to turn on.
 pub fn random_repeat(edit rng: Rng, height: Size, width: Size) -> Repeat {
   Repeat { down: random_copies(edit rng, height), across: random_copies(edit rng, width) }

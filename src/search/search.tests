@@ -1,8 +1,9 @@
+import ../brief { Loom }
 import ../floats { FloatLimits }
 import ../repeat { once }
 import ../samples {
   drawn, fewest_possible, random_grid, random_repeat, random_setup, tiny_brief, tiny_edged_brief,
-  tiny_repeated_brief, unprotected,
+  tiny_repeated_brief, twill_cloth, unprotected,
 }
 
 fn fewest_found(brief: Brief) -> Int? {
@@ -100,6 +101,45 @@ test "so is one whose selvedge was drawn over" {
   }
 
   expect fewest_found(brief) is some(changed) and changed <= strays.marked_count()
+}
+
+test "a fit does as well as any twill that agrees with its protected cells" {
+  set_time_limit(120s)
+  var rng = random.new(each(0..100))
+  (height, width) = (rng.between(30, 40), rng.between(30, 40))
+  runs = (rng.between(1, 10), rng.between(1, 10))
+  cloth = twill_cloth(height, width, runs, rng.below(20), rng.chance(0.5))
+
+  // One block of it is protected, on a ground that's blank, solid or speckled.
+  (rows, columns) = (rng.between(0, 20), rng.between(8, 20))
+  (top, left) = (rng.between(0, height - rows), rng.between(0, width - columns))
+  protected = Grid.filled_by(height, width, (row, column) => {
+    top <= row < top + rows and left <= column < left + columns
+  })
+
+  density = [0.0, 1.0, rng.float()][rng.below(3)]
+  ground = random_grid(edit rng, height, width, density)
+  design = Grid.filled_by(height, width, (row, column) => {
+    if protected.rows[row][column] { cloth.rows[row][column] } else { ground.rows[row][column] }
+  })
+
+  // Most calls leave the twill nothing to spare.
+  spare = List.filled_by(4, _ => if rng.chance(0.1) { rng.between(1, 4) } else { 0 })
+  (longest, period) = (max(runs.0, runs.1), runs.0 + runs.1)
+  brief = Brief {
+    design,
+    protected,
+    max_float: FloatLimits { warp: longest + spare[0], weft: longest + spare[1] },
+    loom: Loom { shafts: period + spare[2], pedals: period + spare[3] },
+    repeat: if rng.chance(0.2) { Repeat {} } else { none },
+  }
+
+  changed = design.differences(cloth).marked_count()
+  var search = Search.new()
+  while search.is_beaten_by(changed) {
+    expect not search.is_finished()
+    _ = search.run_round(brief)
+  }
 }
 
 fn longest_float(threads: Grid) -> Int {
