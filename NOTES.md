@@ -28,6 +28,7 @@
 - The selvedge is part of the cloth: its altered cells are counted, it takes shafts and pedals, and its cells count toward floats.
 - A `selvedge` on `draft` or `floats` is refused even if it's null, as any unknown field is.
 - With nothing protected, a loom with at least two shafts and two pedals always gets a suggestion, however many changes that takes, with or without a selvedge. The exceptions are the three `impossible` repeats in README.md.
+- A `repeat` that's once each way counts as none when twills are tried. With nothing protected, every twill agrees with the protected cells.
 - If both the repeat and the protected cells rule out every cloth, the reason names both. It also names each kind of `impossible` repeat that applies.
 - A reason also names any protected cell that the selvedge would change, but only the first, reading row by row. Apart from that cell and ragged seams, it only blames the selvedge if nothing else was found to blame.
 - The same `fit` always gets the same suggestions, however busy the server is.

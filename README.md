@@ -44,6 +44,8 @@ Suggestions arrive as they're found, each with fewer changes than the last. `cha
 | `canceled` | You sent `{"id":"ama","call":"cancel"}`. |
 | `failed` | A fault in the server stopped the search. |
 
+A twill is a run of `#` and a run of `.`, repeated along a row, and moved one column the same way in each next row. A fit with no `repeat` or `selvedge` tries every twill whose runs are within both float limits, and together no longer than the loom has shafts or pedals. If one agrees with every protected cell, the fit ends as `found`, with no more changes than that twill.
+
 A fit takes about a second for a 40 by 40 motif, and five for a strip of 1,024 by 256. The worst that we tried took 45, or 50 with a repeat or a selvedge.
 
 ### repeat: weaving a motif many times
@@ -118,6 +120,7 @@ The proofs run from the JSON line of a call to the reply that's made for it, apa
 - That the search's results and reasons, as described above, are passed on to you unaltered. It's proved that each suggestion and each `impossible` that you get is true, but not that a `done` has the search's own `outcome` and `reason`.
 - The wording of a `reason`, and that the protected cell that it names in a selvedge is the first.
 - That the search finds small changes: against trying every cloth on tiny designs, repeats and selvedges, and against known answers on larger ones.
+- That a fit with no `repeat` or `selvedge` does as well as any twill that agrees with its protected cells.
 - That each suggestion has fewer changes than the last. That's proved of one round, but not of handing the best count on to the next.
 - That a fit with protected cells finds a suggestion when one exists. It doesn't always.
 - That a protected float that's too long in the strip is spotted, and that clashing motifs are. Not all hopeless calls are, and the rest end as `none_found`.

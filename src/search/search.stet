@@ -12,6 +12,7 @@ import ../setup { Setup, weaves }
 import ../suggestion { Suggestion, has_no_loose_thread, meets, solves }
 import ./polish { Trial, polish }
 import ./rough
+import ./twill
 
 const max_rounds = 40
 const trials_per_round = 50
@@ -79,6 +80,11 @@ pub fn Search.run_round(edit self, brief: Brief) -> Suggestion? {
   var found = if @rounds == 0 { Suggestion.vet(brief, aim.design) } else { none }
   if found is none {
     found = Suggestion.vet(brief, @best_trial(aim).setup.weave())
+
+    // The twill never leads the trials, so it can't make them end any worse.
+    if @rounds == 0 and vetted_twill(brief) is some(other) {
+      if found is not some(polished) or other.changed < polished.changed { found = other }
+    }
   }
 
   if found is none and @rounds == 0 {
@@ -133,6 +139,15 @@ fn Search.run_trial(edit self, brief: Brief) -> Trial {
   }
 
   trial
+}
+
+// Twills are only tried where there's no seam or selvedge to fit them to.
+fn vetted_twill(brief: Brief) -> Suggestion? {
+  claim if result is some(found) { meets(found, brief) }
+
+  Repeat { down, across } = Repeat.or_once(brief.repeat)
+  if down.times > 1 or across.times > 1 or brief.selvedge is not none { return none }
+  Suggestion.vet(brief, try twill.nearest(brief))
 }
 
 // The last resort, which has every selvedge and no floats at all, and fits any loom with two shafts
