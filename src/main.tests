@@ -1,4 +1,5 @@
 // These tests run the real main on a simulated network and clock.
+import codec
 import json
 import tasks
 import server/scenarios { checkpoint, close, send_sigterm, wait, write_bytes }
@@ -163,13 +164,61 @@ test "a bad call is refused with a reason, and the connection carries on" with s
   })
 }
 
-test "a line that isn't a call closes the connection" with scenarios {
+test "a repeated or unknown field is refused by name, and a running fit carries on" with scenarios {
+  (line, message) = each(
+    (`{"id":"x","call":"draft","grid":["#."],"grid":[".#"]}`, `"grid": appears twice`),
+    (
+      `{"id":"x","call":"floats","grid":["#."],"max_float":{"warp":2,"warp":3,"weft":2}}`,
+      `"max_float.warp": appears twice`,
+    ),
+    (`{"id":"x","call":"draft","grid":["#."],"selvedge":1}`, `"selvedge": isn't allowed here`),
+    (
+      `{"id":"x","call":"fit","grid":["#."],"max_float":{"warp":2,"weft":2},`
+        + `"loom":{"shafts":2,"treadles":2}}`,
+      `"loom.treadles": isn't allowed here`,
+    ),
+  )
+
   with_server(() => {
-    for line in ["hello", "", "[]", `{"id":7}`, `{"id":""}`] {
-      answer = write_bytes("client {line}", "{line}\n{plain_call}\n", 1s)
-      expect answer.bytes().trim()
-        == `{"reply":"error","message":"a call is a JSON object with an id of 1 to 64 bytes"}`
-      expect answer.is_closed()
+    alone = send("alone", [slow_call("ama")])
+    replies = send("designer", [slow_call("ama"), line])
+    expect replies_to("x", replies)
+      == [json.encode(reply.Reply.error(reply.Error { id: "x", message }))]
+    expect replies_to("ama", replies) == alone and replies.last() == done("ama", "found")
+    expect ask(plain_call) == plain_reply
+  })
+}
+
+// Sends a line on a connection of its own, which has to close. Returns the last error's message.
+fn parting_words(line: [u8]) -> Text {
+  answer = write_bytes("client {codec.hex(line)}", concat([line, "\n{plain_call}\n"]), 1s)
+  expect answer.is_closed()
+  :error(reply.Error { id: none, message }) =
+    json.decode<reply.Reply>(answer.bytes()) else panic("that isn't an error about the connection")
+  message
+}
+
+const not_utf8 = "the line isn't UTF-8"
+const not_json = "the line isn't valid JSON"
+
+test "a line that isn't a call closes the connection, and is told why" with scenarios {
+  with_server(() => {
+    expect parting_words(concat([`{"id":"x","call":"draft","grid":["#`, [0xB7], `"]}`])) == not_utf8
+    for line in ["hello", "", `{"id":"x","call":"draft","grid":["#.",]}`] {
+      expect parting_words(line) == not_json
+    }
+
+    for line in [
+      `{"id":"x","id":"y","call":"draft","grid":["#."]}`,
+      `{"call":"draft","grid":["#."]}`,
+      `{"id":"x","\u0069d":"x"}`,
+      `{"id":7,"id":"x"}`,
+      `{"loom":{"id":"x"}}`,
+      "[]",
+      `{"id":7}`,
+      `{"id":""}`,
+    ] {
+      expect parting_words(line) == "a call needs one id, which is a string of 1 to 64 bytes"
     }
   })
 }
