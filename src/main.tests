@@ -1,6 +1,7 @@
 // These tests run the real main on a simulated network and clock.
 import codec
 import json
+import random { Rng }
 import tasks
 import server/scenarios { checkpoint, close, send_sigterm, wait, write_bytes }
 import ./grid { Grid }
@@ -219,6 +220,85 @@ test "a line that isn't a call closes the connection, and is told why" with scen
       `{"id":""}`,
     ] {
       expect parting_words(line) == "a call needs one id, which is a string of 1 to 64 bytes"
+    }
+  })
+}
+
+test "a call that's cut short or has a stray byte is told so, wherever that is" with scenarios {
+  with_server(() => {
+    for at in 1..plain_call.size {
+      expect parting_words(plain_call[..at]) == not_json
+      expect parting_words(concat([plain_call[..at], [0xB7], plain_call[at..]])) == not_utf8
+    }
+  })
+}
+
+// Draws some fields from few names, so that they're often repeated, and notes those that are.
+fn random_fields(edit rng: Rng, depth: Int, edit repeated: List<Text>) -> List<Text> {
+  names: [Str] = ["call", "grid", "loom", "shafts", "treadles", "id"]
+  var fields = List<Text>(), given = Set<Text>()
+  for _ in 0..rng.between(0, 3) {
+    name = names[rng.below(if depth == 0 { 5 } else { 6 })]
+    if not given.add(name) { repeated.push(name) }
+    fields.push("\"{name}\":{random_value(edit rng, depth + 1, edit repeated)}")
+  }
+
+  fields
+}
+
+fn random_value(edit rng: Rng, depth: Int, edit repeated: List<Text>) -> Text {
+  leaves: [Str] = [`"draft"`, `"fit"`, `["#."]`, "2", "1e999", "null", `"\ud83d"`]
+  if depth > 3 or rng.chance(0.4) { return leaves[rng.below(leaves.size)] }
+  lists = [0, 0, 1, 150][rng.below(4)]
+  fields = random_fields(edit rng, depth, edit repeated)
+  "{"[".repeat(lists)}\{{fields.join(",")}}{"]".repeat(lists)}"
+}
+
+test "any JSON with one good id is answered under it, and a repeated field is named"
+    with scenarios {
+  var rng = random.new(each(0..10))
+  var calls = List<(Text, List<Text>)>()
+  for _ in 0..50 {
+    var repeated = List<Text>()
+    var fields = random_fields(edit rng, 0, edit repeated)
+    fields.insert(rng.between(0, fields.size), `"id":"a"`)
+    calls.push(("\{{fields.join(",")}}", repeated))
+  }
+
+  with_server(() => {
+    for (line, repeated) in calls {
+      answer = json.parse(ask(line))
+      expect answer.at("id").as_text() == "a"
+      message = answer.at("message").opt_text() else ""
+      expect repeated.any(name => message.ends_with("{name}\": appears twice"))
+        == not repeated.is_empty()
+    }
+
+    expect ask(plain_call) == plain_reply
+  })
+}
+
+test "an unknown field is named, wherever it is and however it's spelled" with scenarios {
+  (spelled, shown) = each(
+    ("treadles", "treadles"),
+    ("ɔkɔ", "ɔkɔ"),
+    (`\u0254k\u0254`, "ɔkɔ"),
+    ("long".repeat(1000), "long".repeat(25) + "..."),
+  )
+
+  directions = [copies("down", 2, "mirror"), copies("across", 2, "mirror")]
+  with_server(() => {
+    for call in [
+      repeating(plain_call, directions),
+      repeating(floats_call("#. .#", 2, 2), directions),
+      repeating(fit_call("a"), directions),
+      `{"id":"a","call":"cancel"}`,
+    ] {
+      for at, byte in call.bytes {
+        if byte != '{' { continue }
+        expect refusal("{call[..at + 1]}\"{spelled}\":1,{call[at + 1..]}")
+          .ends_with("{shown}\": isn't allowed here")
+      }
     }
   })
 }
