@@ -1,5 +1,8 @@
 # Notes
 
+## Open questions
+- Should a line of over 1 MiB still end the connection, if it's valid JSON with one good id? Rule 11 can be read to cover it, but such a line is never read, and the ticket doesn't name that limit. For now it ends the connection.
+
 ## Rules that must always hold
 1. If I weave a setup that I was sent, I get exactly the grid that goes with it.
 2. A suggestion never needs more shafts or pedals than the weaver's loom has.
@@ -11,6 +14,7 @@
 8. I'm only told that a fit is impossible if it is, and the rows or columns that are named really are the trouble.
 9. A strip's sizes, heddles and altered cells are what I'd count if I wove it all.
 10. When I ask for a selvedge, every suggestion that I'm sent has it on both sides, as plain weave down the whole strip, seams included.
+11. A refused call that has one good id, in valid JSON, never ends my connection or my other fits.
 
 ## Other rules
 - Each row takes one pedal, and each thread one shaft.
@@ -33,5 +37,7 @@
 - A reason also names any protected cell that the selvedge would change, but only the first, reading row by row. Apart from that cell and ragged seams, it only blames the selvedge if nothing else was found to blame.
 - The same `fit` always gets the same suggestions, however busy the server is.
 - A call with an unknown field is refused, so a misspelled `protected` can't leave a motif unprotected.
+- A call that gives its own `id` twice hasn't exactly one good id, even if they're alike or one is bad. An `id` further in is a field like any other.
+- If a call has several faults, a repeated field is the one that's named. One that's nested over 10,000 levels deep isn't seen, and its call is refused for the value that holds it.
 - A `fit` is refused if one with its id is running on that connection, and a `cancel` if none is.
 - Once unread replies fill a connection, its fits pause, and calls that arrive meanwhile wait until the client reads.

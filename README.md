@@ -87,7 +87,9 @@ Protected cells still never change. If the selvedge would change one, the fit is
     > {"id":"c","call":"draft","grid":["#.","#"]}
     < {"reply":"error","id":"c","message":"\"grid\": row 2 isn't as long as row 1"}
 
-An error with no `id` ends the connection and its fits. That follows a line that's too long or isn't a call, a minute of silence with no fit running or partway through a line, a full server or a shutdown. If you close your sending side, your fits carry on, and you get `{"reply":"working"}` for each second without news.
+A call with an unknown field, or with a field given twice at any depth, is refused, and the message names the field. A very long name is cut short. An error with an `id` leaves the connection and its fits running.
+
+An error with no `id` ends them, and says why. That follows a line that's too long, isn't UTF-8, isn't JSON or hasn't exactly one good id, a minute of silence with no fit running or partway through a line, a full server or a shutdown. If you close your sending side, your fits carry on, and you get `{"reply":"working"}` for each second without news.
 
 A grid may have 262,144 cells, and 4,096 on a side, however often it's repeated. A loom may have 64 shafts and 64 pedals, an id 64 bytes, and a line 1 MiB. A connection may run 16 fits at once.
 
@@ -129,5 +131,6 @@ The proofs run from the JSON line of a call to the reply that's made for it, apa
 - That the largest grids can be repeated 10,000 times each way. That time and memory don't grow with `times` was only measured.
 - That a fit gets the same suggestions on a busy server.
 - When a fit ends as `canceled` or `failed`, and that a failed one harms no other.
+- That a repeated or unknown field is named, and that a refused call ends no connection or other fit.
 - The wording and ids of errors, and the order in which floats are listed.
 - All that a connection does: splitting lines, telling a call from a line that isn't one, starting a worker for each fit, writing replies to the socket, timeouts, a client that stops reading or leaves, and shutdown.

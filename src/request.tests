@@ -24,5 +24,5 @@ test "a loom may have from 1 to 64 shafts and pedals" {
 test "an id may have 64 bytes, and no more" {
   line = `{"id":"ID","call":"cancel"}`
   expect id_of(line.replace("ID", "ɔ".repeat(32))) == "ɔ".repeat(32)
-  expect id_of(line.replace("ID", "ɔ".repeat(32) + "a")) is none
+  expect id_of(line.replace("ID", "ɔ".repeat(32) + "a")) fails :no_id
 }

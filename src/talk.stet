@@ -46,8 +46,7 @@ fn answer_calls(edit connection: Connection) {
     line = next_line(edit connection) catch :closed { return finish_fits(edit connection) }
 
     // This closes the connection, since the client may be speaking some other protocol.
-    id = request.id_of(line)
-      else return send_last(edit connection, "a call is a JSON object with an id of 1 to 64 bytes")
+    id = request.id_of(line) catch e { return send_last(edit connection, "{e}") }
     response = answer(edit connection, line) catch Refusal { message } {
       Reply.error(reply.Error { id, message })
     }

@@ -374,6 +374,29 @@ fn check_calls_during_a_fit(port: net.Port) {
   ensure(client.receive().outcome == "canceled", "the fit wasn't canceled")
 }
 
+// Each line is nearly as long as a line may be, and is as wide or as deep as JSON gets.
+fn check_largest_refusals(port: net.Port) {
+  twice = `{"warp":1,"warp":1}`
+  var client = Client.new(port)
+  client.send(hopeless_fit())
+  for (grid, words) in [
+    ("[{twice}{",0".repeat(520_000)}]", `warp": appears twice`),
+    ("\{{List.filled_by(90_000, n => "\"{n}\":0,").join("")}\"7\":0}", `"grid.7": appears twice`),
+    ("[".repeat(9990) + twice + "]".repeat(9990), `warp": appears twice`),
+    (`{"a":`.repeat(170_000) + twice + "}".repeat(170_000), "must be a list"),
+    ("[".repeat(520_000) + twice + "]".repeat(520_000), "must be a string"),
+    (`["#"],"NAME":1`.replace("NAME", "n".repeat(1_040_000)), `n...": isn't allowed here`),
+  ] {
+    line = "\{\"id\":\"x\",\"call\":\"draft\",\"grid\":{grid}}\n"
+    tasks.limit_waits(30s, () => client.socket.add(line.bytes))
+    Reply { id, message, .. } = client.receive()
+    ensure(id == "x" and message?.ends_with(words) == true, "a large slip wasn't named")
+  }
+
+  client.send(Call { id: "slow", call: "cancel" })
+  ensure(client.receive().outcome == "canceled", "a refusal ended a fit")
+}
+
 // A connection holds the most when all of its searches run at once, its unread input is at its
 // limit, and it's building the largest reply.
 fn check_most_memory(port: net.Port) {
@@ -457,6 +480,7 @@ fn main() {
   check_fits_on_a_busy_server(port)
   check_largest_batch(port)
   check_calls_during_a_fit(port)
+  check_largest_refusals(port)
   check_unfinished_line(port)
   check_long_line(port)
 
