@@ -320,6 +320,59 @@ fn check_fits_on_a_busy_server(port: net.Port) {
   }
 }
 
+fn open_fit(design: List<Text>, limit: Int, parts: Int) -> Call {
+  Call {
+    id: "",
+    call: "fit",
+    grid: design,
+    max_float: Limits { warp: limit, weft: limit },
+    loom: Loom { shafts: parts, pedals: parts },
+  }
+}
+
+// Returns a fit's replies on a connection of its own, and how long they took.
+fn time_fit(port: net.Port, call: Call) -> (List<Reply>, Duration) {
+  began = Clock.monotonic()
+  replies = run_fits(port, [call])[0]
+  (replies, Clock.monotonic() - began)
+}
+
+// Runs four of the largest fits on each of four connections, until it's canceled. Each that ends is
+// started again, so that a fast machine doesn't get a lighter load.
+fn keep_busy(port: net.Port) {
+  large = open_fit(noise(1024, 256), 5, 8)
+  tasks.each_index(4, _ => {
+    var client = Client.new(port)
+    for n in 0..4 { client.send(Call { ..large, id: "{n}" }) }
+    loop {
+      Reply { id, outcome, .. } = client.receive()
+      if outcome is not none {
+        client.send(Call { ..large, id: id else panic("it has no id") })
+      }
+    }
+  }) catch e {
+    ensure(tasks.is_canceled(), "{e}")
+  }
+}
+
+fn check_small_fits_among_large_ones(port: net.Port) {
+  server = start_server(port, [exec.EnvVar { name: "STET_CORES", value: "4" }])
+  tiny = Call { ..open_fit(["##..##", ".##..#", "..##..", "#..##."], 2, 8), selvedge: 1 }
+  (alone, _) = time_fit(port, tiny)
+  ensure(alone is [.., best, _] and best.changed == 6, "a tiny fit missed its answer")
+  tasks.cancel_when(
+    () => {
+      _ = tasks.sleep(1s)
+      (busy, took) = time_fit(port, tiny)
+      ensure(busy == alone, "a busy server gave other suggestions")
+      ensure(took < 10s, "a small fit took {took} among large ones")
+    },
+    () => keep_busy(port),
+  )
+
+  _ = exec.stop(server, :term, 10s)
+}
+
 // The first reply fills the sockets' buffers, and then come 16 of the longest lines. The client
 // reads nothing until it has sent them all and closed its sending side.
 fn check_largest_batch(port: net.Port) {
@@ -472,6 +525,7 @@ fn main() {
   port = settings.port("PORT") else panic("PORT isn't set")
   check_most_memory(net.Port(port + 1))
   check_full_server(net.Port(port + 2))
+  check_small_fits_among_large_ones(net.Port(port + 3))
 
   server = start_server(port)
   check_largest_quick_calls(port)
