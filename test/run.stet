@@ -355,17 +355,28 @@ fn keep_busy(port: net.Port) {
   }
 }
 
+// A fit that takes under half a second alone ends within ten, whatever its size, loom and limits.
 fn check_small_fits_among_large_ones(port: net.Port) {
   server = start_server(port, [exec.EnvVar { name: "STET_CORES", value: "4" }])
   tiny = Call { ..open_fit(["##..##", ".##..#", "..##..", "#..##."], 2, 8), selvedge: 1 }
-  (alone, _) = time_fit(port, tiny)
-  ensure(alone is [.., best, _] and best.changed == 6, "a tiny fit missed its answer")
+  (tiny_alone, _) = time_fit(port, tiny)
+  ensure(tiny_alone is [.., best, _] and best.changed == 6, "a tiny fit missed its answer")
+
+  var rng = random.new(7), small: List<(Call, List<Reply>)> = [(tiny, tiny_alone)]
+  for side in [8, 16, 24, 32, 40, 48, 56, 64, 80] {
+    call = open_fit(noise(side, rng.between(side / 2, side)), rng.between(2, 6), rng.between(2, 12))
+    (alone, took) = time_fit(port, call)
+    if took < 500ms { small.push((call, alone)) }
+  }
+
   tasks.cancel_when(
     () => {
       _ = tasks.sleep(1s)
-      (busy, took) = time_fit(port, tiny)
-      ensure(busy == alone, "a busy server gave other suggestions")
-      ensure(took < 10s, "a small fit took {took} among large ones")
+      _ = tasks.map(small, max_tasks: 3, ((call, alone)) => {
+        (busy, took) = time_fit(port, call)
+        ensure(took < 10s, "a small fit took {took} among large ones")
+        ensure(busy == alone, "a busy server gave other suggestions")
+      })
     },
     () => keep_busy(port),
   )
