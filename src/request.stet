@@ -94,6 +94,7 @@ fn clearer_error(line: [u8]) -> json.Error? {
   none
 }
 
+// allow(may-not-terminate): it goes no deeper than `any_json` reads.
 fn find_repeated_field(value: json.Node) -> json.Node? {
   for item in value.as_list() else json.no_items {
     if find_repeated_field(item) is some(found) { return found }
