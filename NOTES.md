@@ -15,6 +15,7 @@
 9. A strip's sizes, heddles and altered cells are what I'd count if I wove it all.
 10. When I ask for a selvedge, every suggestion that I'm sent has it on both sides, as plain weave down the whole strip, seams included.
 11. A refused call that has one good id, in valid JSON, never ends my connection or my other fits.
+12. The same `fit` always gets the same suggestions, however busy the server is.
 
 ## Other rules
 - Each row takes one pedal, and each thread one shaft.
@@ -35,7 +36,7 @@
 - A `repeat` that's once each way counts as none when twills are tried. With nothing protected, every twill agrees with the protected cells.
 - If both the repeat and the protected cells rule out every cloth, the reason names both. It also names each kind of `impossible` repeat that applies.
 - A reason also names any protected cell that the selvedge would change, but only the first, reading row by row. Apart from that cell and ragged seams, it only blames the selvedge if nothing else was found to blame.
-- The same `fit` always gets the same suggestions, however busy the server is.
+- Fits take turns in order, so small ones can't shut out a large one. A turn is a quarter of a second, or one round of the search if that's longer, so a small fit waits longer among slower fits or more connections.
 - A call with an unknown field is refused, so a misspelled `protected` can't leave a motif unprotected.
 - A call that gives its own `id` twice hasn't exactly one good id, even if they're alike or one is bad. An `id` further in is a field like any other.
 - If a call has several faults, a repeated field is the one that's named. One that's nested over 10,000 levels deep isn't seen, and its call is refused for the value that holds it.

@@ -48,6 +48,8 @@ A twill is a run of `#` and a run of `.`, repeated along a row, and moved one co
 
 A fit takes about a second for a 40 by 40 motif, and five for a strip of 1,024 by 256. The worst that we tried took 45, or 50 with a repeat or a selvedge.
 
+Fits take turns with the server's cores, and a small one only needs a few turns. On four cores, while four other connections each run four fits of 1,024 by 256, one that takes under half a second alone ends within ten.
+
 ### repeat: weaving a motif many times
 `draft`, `floats` and `fit` take an optional `repeat`. Without it, the grid is the whole strip. `down` repeats the rows and `across` the columns, and one that's left out means once. Each needs `times`, from 1 to 10,000, and `way`. Three times `straight` turns lines 1 2 3 into 1 2 3 1 2 3 1 2 3, and three times `mirror` gives 1 2 3 2 1 2 3. A single line can't be mirrored.
 
@@ -129,7 +131,7 @@ The proofs run from the JSON line of a call to the reply that's made for it, apa
 - That a repeat's other bad values and fields are refused, and that a direction that's left out means once.
 - That a bad `selvedge` is refused, as is one on `draft` or `floats`, and that a null one is as if left out.
 - That the largest grids can be repeated 10,000 times each way. That time and memory don't grow with `times` was only measured.
-- That a fit gets the same suggestions on a busy server.
+- That a fit gets the same suggestions on a busy server, and that a small one ends within ten seconds among large ones.
 - When a fit ends as `canceled` or `failed`, and that a failed one harms no other.
 - That a repeated or unknown field is named, and that a refused call ends no connection or other fit.
 - The wording and ids of errors, and the order in which floats are listed.

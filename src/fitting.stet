@@ -8,8 +8,15 @@ import ./reply { Alteration, Done, Reply, honors, says }
 import ./search/search { Search, allows_plain_weave }
 import ./suggestion { is_impossible }
 
-// The helper threads serve all connections in order. A connection may queue only enough work to
-// keep them busy, so that one with many fits doesn't crowd out the others.
+// The searches of all connections take turns with the helper threads, in order. They wait here, and
+// not in the helpers' own queue, so that a search can keep its thread from one round to the next.
+pub shared port Helpers = semaphore.Semaphore
+
+// A turn is one round, or as many as fit in this time. So a small fit only needs a few turns.
+const turn_length = 250ms
+
+// A connection may queue for only enough turns to keep the helpers busy, so that one with many fits
+// doesn't crowd out the others.
 shared port Turns = semaphore.Semaphore
 
 // Returns once it's canceled.
@@ -91,10 +98,7 @@ fn stream_suggestions(job: Job) -> Done? {
 
     // The searches of a client that isn't reading wait for it, so that its mail can't pile up.
     if not Fits.notify().wait_until(forever, () => not Fits.has_mail()) { return none }
-
-    (next, line) = try in_turn(job, () => cores.compute(() => run_round(progress, job)))
-    if line is some(text) { Fits.post(job.ticket, text) }
-    progress = next
+    progress = try in_turn(job, () => run_turn(progress, job))
   }
 
   Done { id: job.id, outcome: if progress.fewest_changes is none { :none_found } else { :found } }
@@ -102,11 +106,48 @@ fn stream_suggestions(job: Job) -> Done? {
 
 // Returns none if the call is canceled before its turn.
 fn in_turn<R: Owned>(job: Job, work: fn() -> R?) -> R? {
-  semaphore.with_permit(Turns, () => {
+  semaphore.with_permit(Turns, () => semaphore.with_permit(Helpers, () => {
     if not Fits.is_open(job.ticket) { return none }
     work()
-  }) catch tasks.CancelReason(_) {
+  })) catch tasks.CancelReason(_) {
     none
+  }
+}
+
+// Runs a turn's rounds, and posts what they find. Returns none if the call is canceled.
+fn run_turn(take progress: Search, job: Job) -> Search? {
+  claim before Fits.post(ticket, line) {
+    ticket == job.ticket and any changed: Int { suggests(line, job, changed) }
+  }
+
+  spec had_found = (old progress).fewest_changes is not none
+  claim if result is some(after) {
+    (after.fewest_changes is not none) == (had_found or Fits.post called)
+  }
+
+  claim if result is some(after) and (old progress).is_new() and allows_plain_weave(job.brief) {
+    after.fewest_changes is not none
+  }
+
+  turn_ends = Clock.monotonic() + turn_length
+  loop {
+    invariant (progress.fewest_changes is not none) == (had_found or Fits.post called)
+    invariant if (old progress).is_new() and allows_plain_weave(job.brief) {
+      progress.is_new() or progress.fewest_changes is not none
+    }
+
+    began = Clock.monotonic()
+    (next, line) = try cores.compute(() => run_round(progress, job))
+    if line is some(text) { Fits.post(job.ticket, text) }
+    progress = next
+
+    now = Clock.monotonic()
+    time_to_spare = (turn_ends - now) - (now - began)  // if the next round takes as long
+    if progress.is_finished() or time_to_spare <= 0s { return progress }
+
+    // A client that's slow to read loses its turn, so that it doesn't hold up other connections.
+    if not Fits.notify().wait_until(time_to_spare, () => not Fits.has_mail()) { return progress }
+    if not Fits.is_open(job.ticket) { return none }
   }
 }
 

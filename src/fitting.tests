@@ -3,6 +3,8 @@ import sim
 import ./board { Board, Ticket }
 import ./samples { drawn, unprotected }
 
+with Helpers = semaphore.Semaphore.new(cores.count())
+
 fn start(id: Str, design: Str) {
   expect Fits.start(id, Frozen.of(unprotected(drawn(design), 2, 2, 3))) == :started
 }
@@ -51,6 +53,27 @@ test "a search that panics ends as failed, gives back its turn, and harms no oth
       }, run_jobs)
     }
   }
+}
+
+test "connections that aren't reading keep no helper from another" {
+  set_time_limit(120s)
+  _ = tasks.cancel_when(
+    () => {
+      _ = tasks.sleep(2s)
+      with Fits = Board.new() {
+        tasks.cancel_when(() => {
+          start("a", "#.# .#.")
+          expect read_all() is [:suggestion(_), :done(Done { outcome: :found, .. })]
+        }, run_jobs)
+      }
+    },
+    () => tasks.each_index(cores.count() + 1, _ => {
+      with Fits = Board.new() {
+        start("stalled", "###. #### #.#.")
+        run_jobs()
+      }
+    }),
+  )
 }
 
 test "a search pauses while its mail is unread, and then goes on as if it hadn't" {

@@ -3,9 +3,12 @@
 // Turns drawn patterns into loom setups. README.md describes the protocol.
 
 import cli
+import cores
 import net
+import semaphore
 import tasks
 import server/listener
+import ./fitting { Helpers }
 import ./talk
 
 data Options is cli.Cli {
@@ -14,6 +17,10 @@ data Options is cli.Cli {
 
 // The exit code is 2 for a bad option, and 1 for any other failure.
 fn main() {
+  with Helpers = semaphore.Semaphore.new(cores.count()) { serve() }
+}
+
+fn serve() {
   Options { listen: address } = cli.read<Options>("loom")
   has_listened = listener.serve(
     address.host,

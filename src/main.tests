@@ -597,10 +597,24 @@ fn replies_to(id: Str, replies: [Text]) -> List<Text> {
   replies.filter(line => line.contains("\"id\":\"{id}\""))
 }
 
+// Work takes no time in a scene. So that no fit can end at once, this server's only helper is taken
+// for its first ten seconds.
+fn busy_main() -> u8 {
+  with Helpers = semaphore.Semaphore.new(1) {
+    tasks.all(serve, () => { _ = semaphore.with_permit(Helpers, () => tasks.sleep(10s)) }) catch e {
+      panic("{e}")
+    }
+  }
+
+  0
+}
+
 test "a fit is refused if its id is running, or if 16 are" with scenarios {
   set_time_limit(120s)
-  with_server(() => {
-    replies = send("designer", List.filled_by(17, n => slow_call("{n}")) + [slow_call("3")])
+  scenarios.run(busy_main, settings: ["--listen", "127.0.0.1:8090"], () => {
+    var replies = send("designer", List.filled_by(17, n => slow_call("{n}")) + [slow_call("3")])
+    wait(10s)
+    replies += send("designer", [])
     expect replies.filter(line => line.contains(`"reply":"error"`)) == [
       `{"reply":"error","id":"16","message":"a connection may run 16 fits at once"}`,
       `{"reply":"error","id":"3","message":"a fit with this id is still running"}`,
