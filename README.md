@@ -46,7 +46,9 @@ Suggestions arrive as they're found, each with fewer changes than the last. `cha
 
 A twill is a run of `#` and a run of `.`, repeated along a row, and moved one column the same way in each next row. A fit with no `repeat` or `selvedge` tries every twill whose runs are within both float limits, and together no longer than the loom has shafts or pedals. If one agrees with every protected cell, the fit ends as `found`, with no more changes than that twill.
 
-A fit takes about a second for a 40 by 40 motif, and five for a strip of 1,024 by 256. The worst that we tried took 45, or 50 with a repeat or a selvedge.
+A fit takes about a second for a 40 by 40 motif, and five for a strip of 1,024 by 256. But a fit can be silent for minutes: a random grid of 4,096 by 64, with 5% protected, both limits 5, 64 shafts and 64 pedals, sent nothing for 118 seconds and ended as `none_found`. Others may take longer, as may any on a busy server.
+
+A larger loom can get a worse answer. One random 32 by 32 grid, with both limits 2, got 234 changes with 32 shafts and pedals, but 292 with 64. A suggestion for a smaller loom also suits a larger one, so it can pay to ask for both.
 
 Fits take turns with the server's cores, and a small one only needs a few turns. On four cores, while four other connections each run four fits of 1,024 by 256, one that takes under half a second alone ends within ten.
 
