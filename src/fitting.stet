@@ -84,7 +84,7 @@ fn stream_suggestions(job: Job) -> Done? {
     }
   }
 
-  blockers = try in_turn(job, () => cores.compute(() => obstacle.find_all(job.brief)))
+  blockers = try find_obstacles(job)
   if not blockers.is_empty() {
     return Done { id: job.id, outcome: :impossible, reason: obstacle.explain(blockers) }
   }
@@ -102,6 +102,20 @@ fn stream_suggestions(job: Job) -> Done? {
   }
 
   Done { id: job.id, outcome: if progress.fewest_changes is none { :none_found } else { :found } }
+}
+
+// Returns none if the call is canceled.
+fn find_obstacles(job: Job) -> List<Obstacle>? {
+  claim if result is some(found) {
+    (every one in found { obstacle.is_true_of(one, job.brief) })
+      and if found.is_empty() {
+        not obstacle.has_hopeless_repeat(job.brief) and not obstacle.has_protected_clash(job.brief)
+      } else {
+        is_impossible(job.brief) and not allows_plain_weave(job.brief)
+      }
+  }
+
+  in_turn(job, () => cores.compute(() => obstacle.find_all(job.brief)))
 }
 
 // Returns none if the call is canceled before its turn.
@@ -125,16 +139,13 @@ fn run_turn(take progress: Search, job: Job) -> Search? {
     (after.fewest_changes is not none) == (had_found or Fits.post called)
   }
 
-  claim if result is some(after) and (old progress).is_new() and allows_plain_weave(job.brief) {
-    after.fewest_changes is not none
-  }
+  spec must_find = allows_plain_weave(job.brief) and (had_found or (old progress).is_new())
+  claim if result is some(after) and must_find { after.fewest_changes is not none }
 
   turn_ends = Clock.monotonic() + turn_length
   loop {
     invariant (progress.fewest_changes is not none) == (had_found or Fits.post called)
-    invariant if (old progress).is_new() and allows_plain_weave(job.brief) {
-      progress.is_new() or progress.fewest_changes is not none
-    }
+    invariant if must_find { progress.is_new() or progress.fewest_changes is not none }
 
     began = Clock.monotonic()
     (next, line) = try cores.compute(() => run_round(progress, job))
