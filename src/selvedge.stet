@@ -50,8 +50,8 @@ pub proof fn holds_unless_broken(cloth: Grid, asked: Selvedge?, down: Copies) {
   first_copy(down, rows)
   if breaks_at_seams(down, rows) {
     next_copies(down, rows, rows)
-    prove repeated(columns_of(cloth)[0], down)[rows] == cloth.rows[0][0]
   } else {
+    // Each of the strip's odd rows is an odd row of the grid, and likewise for the even ones.
     prove every at in 0..strip_size(down, rows) { source(down, rows, at) % 2 == at % 2 }
   }
 }

@@ -24,7 +24,6 @@ pub fn Suggestion.vet(brief: Brief, take cloth: Grid) -> Suggestion? {
   claim if result is some(suggestion) { suggestion.grid == cloth and meets(suggestion, brief) }
 
   if brief.selvedge is some(edge) and selvedge.draw_on(edge, cloth) != cloth { return none }
-  prove has_selvedge(cloth, brief.selvedge)
   proof selvedge.holds_unless_broken(cloth, brief.selvedge, Repeat.or_once(brief.repeat).down)
   if brief.has_ragged_seams() { return none }
 
