@@ -4,6 +4,7 @@ import json
 import random { Rng }
 import tasks
 import server/scenarios { checkpoint, close, send_sigterm, wait, write_bytes }
+import ./calls { Call, cancel_call, draft_call, fit_call, floats_call, mirror, straight }
 import ./grid { Grid }
 import ./reply
 
@@ -12,129 +13,133 @@ fn with_server(scenario: fn()) {
 }
 
 // Sends lines on the named connection, which stays open, and returns the lines that come back.
-fn send(connection: Str, lines: [Text]) -> List<Text> {
+fn send_lines(connection: Str, lines: [Text]) -> List<Text> {
   text = lines.map(line => "{line}\n").join("")
   write_bytes(connection, text, 1s).bytes().utf8_lossy().lines().map(line => copy line)
 }
 
-fn ask(line: Str) -> Text { send("designer", [line]).join("\n") }
+fn send(connection: Str, calls: [Call]) -> List<Text> {
+  send_lines(connection, calls.map(call => call.line()))
+}
 
-// Returns the message of the error that answers a call whose id is "a".
-fn refusal(line: Str) -> Text {
-  answer = json.parse(ask(line))
+fn ask_line(line: Str) -> Text { send_lines("designer", [line]).join("\n") }
+
+fn ask(call: Call) -> Text { ask_line(call.line()) }
+
+// Returns the message of the error that answers a line whose id is "a".
+fn line_refusal(line: Str) -> Text {
+  answer = json.parse(ask_line(line))
   expect answer.at("reply").text() == "error" and answer.at("id").text() == "a"
   answer.at("message").text()
 }
 
-const plain_call = `{"id":"a","call":"draft","grid":["#.#",".#."]}`
+fn refusal(call: Call) -> Text { line_refusal(call.line()) }
+
+fn plain_draft() -> Call { draft_call("#.# .#.") }
 
 const plain_reply = `{"reply":"draft","id":"a","setup":{"shafts":2,"pedals":2,`
   + `"threading":[1,2,1],"tie_up":["#.",".#"],"pedal_order":[1,2]}}`
 
 test "a draft gives the threading, the tie-up and the pedal order" with scenarios {
-  with_server(() => { expect ask(plain_call) == plain_reply })
-}
-
-fn with_repeat(call: Str, repeat: Str) -> Text { "{call.trim_suffix("}")},\"repeat\":{repeat}}" }
-
-// One direction of a repeat, as a field of its JSON.
-fn copies(direction: Str, times: Int, way: Str) -> Text {
-  "\"{direction}\":\{\"times\":{times},\"way\":\"{way}\"}"
-}
-
-fn repeating(call: Str, directions: [Text]) -> Text {
-  with_repeat(call, "\{{directions.join(",")}}")
+  with_server(() => { expect ask(plain_draft()) == plain_reply })
 }
 
 test "a draft with a repeat has the same setup, and measures the strip" with scenarios {
   with_server(() => {
-    call = `{"id":"a","call":"draft","grid":["##..",".##.","..##","#..#"]}`
+    call = draft_call("##.. .##. ..## #..#")
     alone = ask(call).trim_suffix("}")
     expect alone.contains(`"threading":[1,2,3,4]`)
-    expect ask(repeating(call, [copies("down", 10_000, "straight"), copies("across", 4, "mirror")]))
+    expect ask(call.with_repeat(down: straight(10_000), across: mirror(4)))
       == alone + `,"strip":{"rows":40000,"columns":13,"heddles":[3,4,4,2]}}`
-    expect ask(repeating(call, []))
-      == alone + `,"strip":{"rows":4,"columns":4,"heddles":[1,1,1,1]}}`
-    expect ask(with_repeat(call, "null")) == ask(call)
+    expect ask(call.with_repeat()) == alone + `,"strip":{"rows":4,"columns":4,"heddles":[1,1,1,1]}}`
+    expect ask(call.with_json("repeat", "null")) == ask(call)
   })
 }
 
-// The call's id is "a", and its grid is ["#."].
-fn expect_bad_repeats_refused(call: Str) {
-  for times in [0, 10_001] {
-    expect refusal(repeating(call, [copies("down", times, "straight")])).contains("down.times")
-  }
-
-  expect refusal(repeating(call, [copies("across", 2, "flip")])).contains("across.way")
-  expect refusal(repeating(call, [`"down":{"times":2}`])).contains("way")
-  expect refusal(repeating(call, [`"down":{"way":"straight"}`])).contains("times")
-  expect refusal(repeating(call, [`"down":{"times":2,"way":"straight","gap":1}`]))
-    .contains("isn't allowed")
-  expect refusal(repeating(call, [`"down":null`])).contains("down")
-  expect refusal(repeating(call, [copies("up", 2, "straight")])).contains("isn't allowed")
-  expect refusal(with_repeat(call, "2")).contains("repeat")
-  for times in [1, 2] {
-    expect refusal(repeating(call, [copies("down", times, "mirror")]))
-      == `"repeat.down": can't mirror a single row`
-    expect refusal(repeating(call.replace("#.", `#",".`), [copies("across", times, "mirror")]))
-      == `"repeat.across": can't mirror a single column`
-  }
-
-  expect ask(plain_call) == plain_reply
+// The calls that may have a repeat.
+fn each_kind_of_call(rows: Str) -> List<Call> {
+  [
+    draft_call(rows),
+    floats_call(rows, warp: 2, weft: 2),
+    fit_call(rows, warp: 2, weft: 2, shafts: 2, pedals: 2).with_protected(rows.replace("#", ".")),
+  ]
 }
 
 test "a bad repeat is refused, and the connection carries on" with scenarios {
   with_server(() => {
-    expect_bad_repeats_refused(`{"id":"a","call":"draft","grid":["#."]}`)
-    expect_bad_repeats_refused(floats_call("#.", 2, 2))
-    expect_bad_repeats_refused(motif_call("#.", "..", 2, 2, 2))
+    for call in each_kind_of_call("#.") {
+      for (repeat, words) in [
+        (`{"down":{"times":0,"way":"straight"}}`, "down.times"),
+        (`{"down":{"times":10001,"way":"straight"}}`, "down.times"),
+        (`{"across":{"times":2,"way":"flip"}}`, "across.way"),
+        (`{"down":{"times":2}}`, "way"),
+        (`{"down":{"way":"straight"}}`, "times"),
+        (`{"down":{"times":2,"way":"straight","gap":1}}`, "isn't allowed"),
+        (`{"down":null}`, "down"),
+        (`{"up":{"times":2,"way":"straight"}}`, "isn't allowed"),
+        ("2", "repeat"),
+      ] {
+        expect refusal(call.with_json("repeat", repeat)).contains(words)
+      }
+
+      expect ask(plain_draft()) == plain_reply
+    }
+  })
+}
+
+test "a mirror of a single line is refused, and the connection carries on" with scenarios {
+  with_server(() => {
+    for times in [1, 2] {
+      for call in each_kind_of_call("#.") {
+        expect refusal(call.with_repeat(down: mirror(times)))
+          == `"repeat.down": can't mirror a single row`
+      }
+
+      for call in each_kind_of_call("# .") {
+        expect refusal(call.with_repeat(across: mirror(times)))
+          == `"repeat.across": can't mirror a single column`
+      }
+    }
+
+    expect ask(plain_draft()) == plain_reply
   })
 }
 
 test "loose threads are flagged in both directions and on both faces" with scenarios {
   with_server(() => {
-    call =
-      `{"id":"a","call":"floats","grid":["#.#.","#...","###."],"max_float":{"warp":2,"weft":2}}`
+    call = floats_call("#.#. #... ###.", warp: 2, weft: 2)
     expect ask(call)
       == `{"reply":"floats","id":"a","warp":[`
         + `{"row":1,"column":1,"length":3,"face":"front"},`
         + `{"row":1,"column":4,"length":3,"face":"back"}],"weft":[`
         + `{"row":2,"column":2,"length":3,"face":"front"},`
         + `{"row":3,"column":1,"length":3,"face":"back"}]}`
-    expect ask(call.replace(`"warp":2`, `"warp":3`)).contains(`"warp":[],"weft":[{`)
-    expect refusal(call.replace(`"warp":2`, `"warp":0`)).contains("max_float.warp")
+    expect ask(call.with_limits(warp: 3, weft: 2)).contains(`"warp":[],"weft":[{`)
+    expect refusal(call.with_limits(warp: 0, weft: 2)).contains("max_float.warp")
   })
 }
 
-// The rows are separated by spaces.
-fn floats_call(rows: Str, warp: Int, weft: Int) -> Text {
-  `{"id":"a","call":"floats","grid":["ROWS"],`.replace("ROWS", rows.replace(" ", `","`))
-    + "\"max_float\":\{\"warp\":{warp},\"weft\":{weft}}}"
-}
-
 fn floats_reply(warp: Str, weft: Str) -> Text {
-  `{"reply":"floats","id":"a","warp":[WARP],"weft":[WEFT]}`
-    .replace("WARP", warp)
-    .replace("WEFT", weft)
+  "\{\"reply\":\"floats\",\"id\":\"a\",\"warp\":[{warp}],\"weft\":[{weft}]}"
 }
 
 test "a float that crosses a straight seam is listed where it begins" with scenarios {
   with_server(() => {
-    call = floats_call("#.# #.. .## #.# ##.", 2, 2)
-    expect ask(repeating(call, [copies("down", 1, "straight")])) == floats_reply("", "")
-    expect ask(repeating(call, [copies("down", 3, "straight")]))
+    call = floats_call("#.# #.. .## #.# ##.", warp: 2, weft: 2)
+    expect ask(call.with_repeat(down: straight(1))) == floats_reply("", "")
+    expect ask(call.with_repeat(down: straight(3)))
       == floats_reply(`{"row":4,"column":1,"length":4,"face":"front","seam":true}`, "")
   })
 }
 
 test "a float grows where a mirror turns, and only there" with scenarios {
   with_server(() => {
-    call = floats_call("##.#... ..#.#.#", 2, 2)
-    expect ask(repeating(call, [copies("across", 1, "mirror")]))
+    call = floats_call("##.#... ..#.#.#", warp: 2, weft: 2)
+    expect ask(call.with_repeat(across: mirror(1)))
       == floats_reply("", `{"row":1,"column":5,"length":3,"face":"front"}`)
-    expect ask(repeating(call, [copies("across", 2, "mirror")]))
+    expect ask(call.with_repeat(across: mirror(2)))
       == floats_reply("", `{"row":1,"column":5,"length":5,"face":"front","seam":true}`)
-    expect ask(repeating(call, [copies("across", 3, "mirror")])) == floats_reply(
+    expect ask(call.with_repeat(across: mirror(3))) == floats_reply(
       "",
       `{"row":1,"column":1,"length":3,"face":"back","seam":true},`
         + `{"row":1,"column":5,"length":5,"face":"front","seam":true},`
@@ -145,23 +150,23 @@ test "a float grows where a mirror turns, and only there" with scenarios {
 
 test "a thread that never changes face is one float, as long as the strip" with scenarios {
   with_server(() => {
-    down = copies("down", 10_000, "straight")
-    expect ask(repeating(floats_call("#. ##", 19_999, 2), [down]))
+    down = straight(10_000)
+    expect ask(floats_call("#. ##", warp: 19_999, weft: 2).with_repeat(down))
       == floats_reply(`{"row":1,"column":1,"length":20000,"face":"front","seam":true}`, "")
-    expect ask(repeating(floats_call("#. ##", 20_000, 2), [down])) == floats_reply("", "")
+    expect ask(floats_call("#. ##", warp: 20_000, weft: 2).with_repeat(down))
+      == floats_reply("", "")
   })
 }
 
 test "a bad call is refused with a reason, and the connection carries on" with scenarios {
   with_server(() => {
-    expect refusal(`{"id":"a","call":"draft","grid":["#.","#"]}`)
-      == `"grid": row 2 isn't as long as row 1`
-    expect refusal(`{"id":"a","call":"draft","grid":[]}`) == `"grid": needs at least one cell`
-    expect refusal(plain_call.replace("#.#", "#".repeat(4097)))
+    expect refusal(draft_call("#. #")) == `"grid": row 2 isn't as long as row 1`
+    expect refusal(draft_call("")) == `"grid": needs at least one cell`
+    expect refusal(draft_call("#".repeat(4097) + " .#."))
       == `"grid": may have at most 4096 rows and 4096 columns`
-    expect refusal(`{"id":"a","call":"draft"}`).contains("grid")
-    expect refusal(`{"id":"a","call":"dye"}`).contains("call")
-    expect ask(plain_call) == plain_reply
+    expect line_refusal(`{"id":"a","call":"draft"}`).contains("grid")
+    expect line_refusal(`{"id":"a","call":"dye"}`).contains("call")
+    expect ask(plain_draft()) == plain_reply
   })
 }
 
@@ -181,18 +186,18 @@ test "a repeated or unknown field is refused by name, and a running fit carries 
   )
 
   with_server(() => {
-    alone = send("alone", [slow_call("ama")])
-    replies = send("designer", [slow_call("ama"), line])
+    alone = send("alone", [slow_fit("ama")])
+    replies = send_lines("designer", [slow_fit("ama").line(), line])
     expect replies_to("x", replies)
       == [json.encode(reply.Reply.error(reply.Error { id: "x", message }))]
     expect replies_to("ama", replies) == alone and replies.last() == done("ama", "found")
-    expect ask(plain_call) == plain_reply
+    expect ask(plain_draft()) == plain_reply
   })
 }
 
 // Sends a line on a connection of its own, which has to close. Returns the last error's message.
 fn parting_words(line: [u8]) -> Text {
-  answer = write_bytes("client {codec.hex(line)}", concat([line, "\n{plain_call}\n"]), 1s)
+  answer = write_bytes("client {codec.hex(line)}", concat([line, "\n{plain_draft().line()}\n"]), 1s)
   expect answer.is_closed()
   :error(reply.Error { id: none, message }) =
     json.decode<reply.Reply>(answer.bytes()) else panic("that isn't an error about the connection")
@@ -225,10 +230,11 @@ test "a line that isn't a call closes the connection, and is told why" with scen
 }
 
 test "a call that's cut short or has a stray byte is told so, wherever that is" with scenarios {
+  line = plain_draft().line()
   with_server(() => {
-    for at in 1..plain_call.size {
-      expect parting_words(plain_call[..at]) == not_json
-      expect parting_words(concat([plain_call[..at], [0xB7], plain_call[at..]])) == not_utf8
+    for at in 1..line.size {
+      expect parting_words(line[..at]) == not_json
+      expect parting_words(concat([line[..at], [0xB7], line[at..]])) == not_utf8
     }
   })
 }
@@ -267,14 +273,14 @@ test "any JSON with one good id is answered under it, and a repeated field is na
 
   with_server(() => {
     for (line, repeated) in calls {
-      answer = json.parse(ask(line))
+      answer = json.parse(ask_line(line))
       expect answer.at("id").as_text() == "a"
       message = answer.at("message").opt_text() else ""
       expect repeated.any(name => message.ends_with("{name}\": appears twice"))
         == not repeated.is_empty()
     }
 
-    expect ask(plain_call) == plain_reply
+    expect ask(plain_draft()) == plain_reply
   })
 }
 
@@ -286,17 +292,15 @@ test "an unknown field is named, wherever it is and however it's spelled" with s
     ("long".repeat(1000), "long".repeat(25) + "..."),
   )
 
-  directions = [copies("down", 2, "mirror"), copies("across", 2, "mirror")]
+  repeats = [plain_draft(), floats_call("#. .#", warp: 2, weft: 2), small_fit("a")].map(
+    call => call.with_repeat(down: mirror(2), across: mirror(2))
+  )
   with_server(() => {
-    for call in [
-      repeating(plain_call, directions),
-      repeating(floats_call("#. .#", 2, 2), directions),
-      repeating(fit_call("a"), directions),
-      `{"id":"a","call":"cancel"}`,
-    ] {
-      for at, byte in call.bytes {
+    for call in repeats + [cancel_call("a")] {
+      line = call.line()
+      for at, byte in line.bytes {
         if byte != '{' { continue }
-        expect refusal("{call[..at + 1]}\"{spelled}\":1,{call[at + 1..]}")
+        expect line_refusal("{line[..at + 1]}\"{spelled}\":1,{line[at + 1..]}")
           .ends_with("{shown}\": isn't allowed here")
       }
     }
@@ -305,7 +309,7 @@ test "an unknown field is named, wherever it is and however it's spelled" with s
 
 test "a shutdown doesn't wait for an idle client" with scenarios {
   with_server(() => {
-    expect ask(plain_call) == plain_reply
+    expect ask(plain_draft()) == plain_reply
     since = checkpoint()
     send_sigterm()
     expect since.exit_codes() == [0]
@@ -315,12 +319,11 @@ test "a shutdown doesn't wait for an idle client" with scenarios {
 }
 
 // A design of three shafts and three pedals, for a loom with two of each.
-fn fit_call(id: Str) -> Text {
-  `{"id":"ID","call":"fit","grid":["###.",".#.#","#.#."],`.replace("ID", id)
-    + `"max_float":{"warp":3,"weft":3},"loom":{"shafts":2,"pedals":2}}`
+fn small_fit(id: Str) -> Call {
+  fit_call("###. .#.# #.#.", warp: 3, weft: 3, shafts: 2, pedals: 2).with_id(id)
 }
 
-fn fit_replies(id: Str) -> List<Text> {
+fn small_fit_replies(id: Str) -> List<Text> {
   suggestion = `{"reply":"suggestion","id":"ID","changed":1,"changes":[".#..","....","...."],`
     + `"grid":["#.#.",".#.#","#.#."],"setup":{"shafts":2,"pedals":2,"threading":[1,2,1,2],`
     + `"tie_up":["#.",".#"],"pedal_order":[1,2,1]}}`
@@ -332,48 +335,41 @@ fn done(id: Str, outcome: Str) -> Text {
 }
 
 // This needs several changes, so its search runs every round.
-fn slow_call(id: Str) -> Text { fit_call(id).replace(".#.#", "####") }
+fn slow_fit(id: Str) -> Call {
+  fit_call("###. #### #.#.", warp: 3, weft: 3, shafts: 2, pedals: 2).with_id(id)
+}
 
 test "a fit sends its suggestion, and then says that it's done" with scenarios {
-  with_server(() => expect send("designer", [fit_call("ama")]) == fit_replies("ama"))
+  with_server(() => expect send("designer", [small_fit("ama")]) == small_fit_replies("ama"))
 }
 
 test "a quick call doesn't wait for a fit" with scenarios {
   with_server(() => {
-    replies = send("designer", [slow_call("ama"), plain_call])
+    replies = send("designer", [slow_fit("ama"), plain_draft()])
     expect replies.has(plain_reply) and replies.last() == done("ama", "found")
   })
 }
 
 test "protection that's misspelled or the wrong size is refused" with scenarios {
   with_server(() => {
-    expect refusal(fit_call("a").replace(`"loom"`, `"protect":["#"],"loom"`)).contains("protect")
-    expect refusal(fit_call("a").replace(`"loom"`, `"protected":["#"],"loom"`))
+    expect refusal(small_fit("a").with_json("protect", `["#"]`)).contains("protect")
+    expect refusal(small_fit("a").with_protected("#"))
       == `"protected": must have as many rows and columns as "grid"`
-    expect refusal(fit_call("a").replace(`"shafts":2`, `"shafts":0`)).contains("loom.shafts")
+    expect refusal(small_fit("a").with_loom(shafts: 0, pedals: 2)).contains("loom.shafts")
   })
 }
 
 test "a fit says why it's impossible if it knows, and else that it found nothing" with scenarios {
   with_server(() => {
-    expect ask(fit_call("a").replace(`"loom"`, `"protected":["####","####","####"],"loom"`))
+    expect ask(small_fit("a").with_protected("#### #### ####"))
       == `{"reply":"done","id":"a","outcome":"impossible",`
         + `"reason":"the protected cells need a shaft for each of columns 1, 2, 4"}`
-    expect ask(fit_call("a").replace(`"shafts":2`, `"shafts":1`)) == done("a", "none_found")
+    expect ask(small_fit("a").with_loom(shafts: 1, pedals: 2)) == done("a", "none_found")
   })
 }
 
-// The loom has `parts` shafts, and as many pedals.
-fn motif_call(rows: Str, protected: Str, warp: Int, weft: Int, parts: Int) -> Text {
-  fields = `"fit","protected":["ROWS"],"loom":{"shafts":N,"pedals":N}`
-  floats_call(rows, warp, weft).replace(
-    `"floats"`,
-    fields.replace("ROWS", protected.replace(" ", `","`)).replace("N", "{parts}"),
-  )
-}
-
 // Returns the suggestion's line.
-fn expect_unchanged(call: Str) -> Text {
+fn expect_unchanged(call: Call) -> Text {
   [suggestion, ending] = send("designer", [call]) else panic("there should be one suggestion")
   expect suggestion.contains(`"id":"a","changed":0,`) and ending == done("a", "found")
   suggestion
@@ -381,24 +377,21 @@ fn expect_unchanged(call: Str) -> Text {
 
 test "a design whose strip meets the call comes back unchanged" with scenarios {
   with_server(() => {
-    call = motif_call("#. .# #.", ".. .. ..", 1, 1, 2)
+    call = fit_call("#. .# #.", warp: 1, weft: 1, shafts: 2, pedals: 2).with_protected(".. .. ..")
     expect not expect_unchanged(call).contains("strip")
-    expect expect_unchanged(repeating(call, [copies("down", 2, "mirror")]))
+    expect expect_unchanged(call.with_repeat(down: mirror(2)))
       .ends_with(`,"strip":{"rows":5,"columns":2,"heddles":[1,1],"changed":0}}`)
-    _ = expect_unchanged(repeating(call.replace(`"warp":1`, `"warp":2`), [
-      copies("down", 2, "straight"),
-    ]))
+    _ = expect_unchanged(call.with_limits(warp: 2, weft: 1).with_repeat(down: straight(2)))
   })
 }
 
 test "a fit mends a seam, and counts its changes in the whole strip" with scenarios {
   with_server(() => {
-    call = motif_call(".##. #.#. ##.# ..#.", "#### .... .... ....", 2, 2, 4)
+    call = fit_call(".##. #.#. ##.# ..#.", warp: 2, weft: 2, shafts: 4, pedals: 4)
+      .with_protected("#### .... .... ....")
     expect not expect_unchanged(call).contains("strip")
 
-    replies = send("designer", [
-      repeating(call, [copies("down", 3, "straight"), copies("across", 2, "mirror")]),
-    ])
+    replies = send("designer", [call.with_repeat(down: straight(3), across: mirror(2))])
     expect replies.last_items(2) == [
       `{"reply":"suggestion","id":"a","changed":2,"changes":["....","..##","....","...."],`
         + `"grid":[".##.","#..#","##.#","..#."],"setup":{"shafts":3,"pedals":4,`
@@ -409,7 +402,7 @@ test "a fit mends a seam, and counts its changes in the whole strip" with scenar
   })
 }
 
-fn reason_against(call: Str) -> Text {
+fn reason_against(call: Call) -> Text {
   answer = json.parse(ask(call))
   expect answer.at("outcome").text() == "impossible"
   answer.at("reason").text()
@@ -417,9 +410,10 @@ fn reason_against(call: Str) -> Text {
 
 test "protected cells that join at a seam make a fit impossible" with scenarios {
   with_server(() => {
-    call = motif_call("#. #. .# #.", "#. #. .. #.", 2, 2, 4)
+    call =
+      fit_call("#. #. .# #.", warp: 2, weft: 2, shafts: 4, pedals: 4).with_protected("#. #. .. #.")
     _ = expect_unchanged(call)
-    expect reason_against(repeating(call, [copies("down", 2, "straight")]))
+    expect reason_against(call.with_repeat(down: straight(2)))
       == "the protected cells in column 1 leave a thread loose"
   })
 }
@@ -427,29 +421,21 @@ test "protected cells that join at a seam make a fit impossible" with scenarios 
 test "a repeat that rules out every cloth is named, as well as any protected float" with scenarios {
   with_server(() => {
     down = `the repeat "down" leaves a thread loose in any cloth with this many rows`
-    odd = motif_call("#. .# #.", ".. .. ..", 1, 1, 2)
-    expect reason_against(repeating(odd, [copies("down", 2, "straight")])) == down
+    odd = fit_call("#. .# #.", warp: 1, weft: 1, shafts: 2, pedals: 2).with_protected(".. .. ..")
+    expect reason_against(odd.with_repeat(down: straight(2))) == down
 
-    single = motif_call("# .", ". .", 3, 3, 2)
-    _ = expect_unchanged(repeating(single, [copies("across", 3, "straight")]))
-    expect reason_against(repeating(single, [copies("across", 4, "straight")]))
+    single = fit_call("# .", warp: 3, weft: 3, shafts: 2, pedals: 2).with_protected(". .")
+    _ = expect_unchanged(single.with_repeat(across: straight(3)))
+    expect reason_against(single.with_repeat(across: straight(4)))
       == `the repeat "across" leaves a thread loose in any cloth with this many columns`
 
-    expect reason_against(repeating(motif_call("#.", ".#", 3, 3, 2), [
-      copies("down", 4, "straight"),
-    ])) == "{down}; the protected cells in column 2 leave a thread loose"
+    one_row = fit_call("#.", warp: 3, weft: 3, shafts: 2, pedals: 2).with_protected(".#")
+    expect reason_against(one_row.with_repeat(down: straight(4)))
+      == "{down}; the protected cells in column 2 leave a thread loose"
   })
 }
 
-fn with_selvedge(call: Str, value: Str) -> Text { "{call.trim_suffix("}")},\"selvedge\":{value}}" }
-
-// A fit with nothing protected, and the same limit both ways.
-fn edged_call(rows: Str, selvedge: Str, limit: Int, shafts: Int, pedals: Int) -> Text {
-  fields = "\"fit\",\"loom\":\{\"shafts\":{shafts},\"pedals\":{pedals}}"
-  with_selvedge(floats_call(rows, limit, limit).replace(`"floats"`, fields), selvedge)
-}
-
-fn last_suggestion(call: Str) -> Text {
+fn last_suggestion(call: Call) -> Text {
   [.., suggestion, ending] = send("designer", [call]) else panic("there should be a suggestion")
   expect ending == done("a", "found")
   suggestion
@@ -457,23 +443,25 @@ fn last_suggestion(call: Str) -> Text {
 
 const twill = "##..## .##..# ..##.. #..##."
 
+fn twill_fit() -> Call { fit_call(twill, warp: 3, weft: 3, shafts: 8, pedals: 8) }
+
 test "a selvedge is drawn in, and its changes are counted" with scenarios {
   with_server(() => {
-    best = last_suggestion(edged_call(twill, "1", 3, 8, 8))
+    best = last_suggestion(twill_fit().with_selvedge(1))
     expect best.contains(`"changed":4,"changes":[".....#","......","#.....","#....#"],`)
     expect best.contains(`"grid":["##..#.",".##..#","#.##..","...###"]`)
     expect best.contains(`"threading":[1,2,3,4,5,6]`)
-    _ = expect_unchanged(edged_call(twill, "null", 3, 8, 8))
+    _ = expect_unchanged(twill_fit().with_json("selvedge", "null"))
   })
 }
 
 test "the rest of the cloth is fitted around the selvedge" with scenarios {
   with_server(() => {
-    tight = last_suggestion(edged_call(twill, "1", 2, 8, 8))
+    tight = last_suggestion(twill_fit().with_selvedge(1).with_limits(warp: 2, weft: 2))
     expect tight.contains(`"changed":6,`)
     expect tight.contains(`"grid":["##..#.",".##..#","#.##..",".#..##"]`)
 
-    line = last_suggestion(edged_call(twill, "1", 3, 5, 4))
+    line = last_suggestion(twill_fit().with_selvedge(1).with_loom(shafts: 5, pedals: 4))
     :suggestion(small) = json.decode<reply.Reply>(line) else panic("that isn't a suggestion")
     expect small.changed == 6
     expect small.grid.map(row => "{row[..1]}{row[5..]}") == ["#.", ".#", "#.", ".#"]
@@ -482,8 +470,8 @@ test "the rest of the cloth is fitted around the selvedge" with scenarios {
 
 test "every copy of a repeat has the selvedge" with scenarios {
   with_server(() => {
-    directions = [copies("down", 5, "straight"), copies("across", 2, "mirror")]
-    best = last_suggestion(repeating(edged_call(twill, "1", 3, 8, 8), directions))
+    call = twill_fit().with_selvedge(1).with_repeat(down: straight(5), across: mirror(2))
+    best = last_suggestion(call)
     expect best.contains(`"id":"a","changed":5,`)
     expect best.contains(`"grid":["##..#.",".##..#","#.##..","...#.#"]`)
     expect best.ends_with(`"strip":{"rows":20,"columns":11,"heddles":[2,2,2,2,2,1],"changed":40}}`)
@@ -492,14 +480,16 @@ test "every copy of a repeat has the selvedge" with scenarios {
 
 test "a design that has its selvedge comes back unchanged" with scenarios {
   with_server(() => {
-    _ = expect_unchanged(edged_call("#.##..#. .#..##.# #..##.#.", "2", 2, 4, 4))
+    call = fit_call("#.##..#. .#..##.# #..##.#.", warp: 2, weft: 2, shafts: 4, pedals: 4)
+    _ = expect_unchanged(call.with_selvedge(2))
   })
 }
 
 test "a selvedge may take the whole grid" with scenarios {
   with_server(() => {
-    for selvedge in ["2", "8"] {
-      best = last_suggestion(edged_call("### ###", selvedge, 3, 2, 2))
+    call = fit_call("### ###", warp: 3, weft: 3, shafts: 2, pedals: 2)
+    for columns in [2, 8] {
+      best = last_suggestion(call.with_selvedge(columns))
       expect best.contains(`"changed":3,`) and best.contains(`"grid":["#.#",".#."]`)
     }
   })
@@ -507,11 +497,11 @@ test "a selvedge may take the whole grid" with scenarios {
 
 test "a selvedge never changes a protected cell" with scenarios {
   with_server(() => {
-    agreeing = motif_call(twill, "##.... .....# ...... ......", 3, 3, 8)
-    expect last_suggestion(with_selvedge(agreeing, "1")).contains(`"changed":4,`)
+    agreeing = twill_fit().with_protected("##.... .....# ...... ......")
+    expect last_suggestion(agreeing.with_selvedge(1)).contains(`"changed":4,`)
 
-    clashing = motif_call(twill, "##.... ...... #..... ......", 3, 3, 8)
-    expect reason_against(with_selvedge(clashing, "1"))
+    clashing = twill_fit().with_protected("##.... ...... #..... ......")
+    expect reason_against(clashing.with_selvedge(1))
       == "the selvedge would change the protected cell in row 3, column 1"
   })
 }
@@ -519,8 +509,8 @@ test "a selvedge never changes a protected cell" with scenarios {
 test "a selvedge that would be ragged at a seam makes a fit impossible" with scenarios {
   with_server(() => {
     for rows in ["### ### ###", "###"] {
-      reason =
-        reason_against(repeating(edged_call(rows, "1", 2, 4, 4), [copies("down", 2, "straight")]))
+      call = fit_call(rows, warp: 2, weft: 2, shafts: 4, pedals: 4).with_selvedge(1)
+      reason = reason_against(call.with_repeat(down: straight(2)))
       expect reason.contains(`"down"`) and reason.contains("selvedge")
       expect reason.contains("an even number of rows would cure")
     }
@@ -529,18 +519,18 @@ test "a selvedge that would be ragged at a seam makes a fit impossible" with sce
 
 test "any other repeat keeps its selvedge" with scenarios {
   with_server(() => {
-    odd = edged_call("### ### ###", "1", 2, 4, 4)
-    for direction in [
-      copies("down", 2, "mirror"),
-      copies("down", 1, "straight"),
-      copies("across", 2, "straight"),
+    odd = fit_call("### ### ###", warp: 2, weft: 2, shafts: 4, pedals: 4).with_selvedge(1)
+    for call in [
+      odd.with_repeat(down: mirror(2)),
+      odd.with_repeat(down: straight(1)),
+      odd.with_repeat(across: straight(2)),
     ] {
-      best = last_suggestion(repeating(odd, [direction]))
+      best = last_suggestion(call)
       expect best.contains(`"a","changed":4,`) and best.contains(`"grid":["#.#",".#.","#.#"]`)
     }
 
-    even = edged_call("### ### ### ###", "1", 2, 4, 4)
-    best = last_suggestion(repeating(even, [copies("down", 2, "straight")]))
+    even = fit_call("### ### ### ###", warp: 2, weft: 2, shafts: 4, pedals: 4).with_selvedge(1)
+    best = last_suggestion(even.with_repeat(down: straight(2)))
     expect best.contains(`"a","changed":6,`) and best.contains(`"grid":["#.#",".#.","#.#",".#."]`)
   })
 }
@@ -548,15 +538,16 @@ test "any other repeat keeps its selvedge" with scenarios {
 test "a bad selvedge is refused, and the connection carries on" with scenarios {
   with_server(() => {
     for value in ["0", "9", "-1", "1.5", "true", `"1"`, "[1]"] {
-      expect refusal(with_selvedge(fit_call("a"), value)).contains("selvedge")
+      expect refusal(small_fit("a").with_json("selvedge", value)).contains("selvedge")
     }
 
     for value in ["1", "null"] {
-      expect refusal(with_selvedge(plain_call, value)).contains("isn't allowed")
-      expect refusal(with_selvedge(floats_call("#.", 2, 2), value)).contains("isn't allowed")
+      for call in [plain_draft(), floats_call("#.", warp: 2, weft: 2)] {
+        expect refusal(call.with_json("selvedge", value)).contains("isn't allowed")
+      }
     }
 
-    expect ask(plain_call) == plain_reply
+    expect ask(plain_draft()) == plain_reply
   })
 }
 
@@ -565,13 +556,14 @@ fn square(is_marked: fn(Int, Int) -> Bool) -> Text {
   Grid.filled_by(48, 48, (row, column) => is_marked(row + 1, column + 1)).picture().join(" ")
 }
 
-fn fewest_changes(call: Str) -> Int { json.parse(last_suggestion(call)).at("changed").int() }
+fn fewest_changes(call: Call) -> Int { json.parse(last_suggestion(call)).at("changed").int() }
 
 test "a protected block of twill on a blank ground gets a suggestion" with scenarios {
   set_time_limit(120s)
   block = square((row, column) => row is 17..=32 and column is 17..=32)
   design = square((row, column) => row is 17..=32 and column is 17..=32 and (row + column) % 16 < 8)
-  with_server(() => expect fewest_changes(motif_call(design, block, 8, 8, 16)) <= 1024)
+  call = fit_call(design, warp: 8, weft: 8, shafts: 16, pedals: 16).with_protected(block)
+  with_server(() => expect fewest_changes(call) <= 1024)
 }
 
 test "so does one on a solid ground, which slants the other way" with scenarios {
@@ -581,14 +573,15 @@ test "so does one on a solid ground, which slants the other way" with scenarios 
     row is not 21..=28 or column is not 19..=30 or (row - column + 48) % 8 < 3
   })
 
-  with_server(() => expect fewest_changes(motif_call(design, block, 5, 5, 8)) <= 1380)
+  call = fit_call(design, warp: 5, weft: 5, shafts: 8, pedals: 8).with_protected(block)
+  with_server(() => expect fewest_changes(call) <= 1380)
 }
 
 test "a cancel ends a fit, and frees its id" with scenarios {
   with_server(() => {
-    cancel = `{"id":"a","call":"cancel"}`
-    replies = send("designer", [slow_call("a"), cancel, fit_call("a")])
-    expect replies.last_items(3) == [done("a", "canceled")] + fit_replies("a")
+    cancel = cancel_call("a")
+    replies = send("designer", [slow_fit("a"), cancel, small_fit("a")])
+    expect replies.last_items(3) == [done("a", "canceled")] + small_fit_replies("a")
     expect refusal(cancel) == "no fit with this id is running"
   })
 }
@@ -612,7 +605,7 @@ fn busy_main() -> u8 {
 test "a fit is refused if its id is running, or if 16 are" with scenarios {
   set_time_limit(120s)
   scenarios.run(busy_main, settings: ["--listen", "127.0.0.1:8090"], () => {
-    var replies = send("designer", List.filled_by(17, n => slow_call("{n}")) + [slow_call("3")])
+    var replies = send("designer", List.filled_by(17, n => slow_fit("{n}")) + [slow_fit("3")])
     wait(10s)
     replies += send("designer", [])
     expect replies.filter(line => line.contains(`"reply":"error"`)) == [
@@ -623,7 +616,7 @@ test "a fit is refused if its id is running, or if 16 are" with scenarios {
       expect replies.count(line => line == done("{n}", "found")) == 1
     }
 
-    expect send("designer", [fit_call("16")]) == fit_replies("16")
+    expect send("designer", [small_fit("16")]) == small_fit_replies("16")
   })
 }
 
@@ -631,14 +624,14 @@ test "a fit is refused if its id is running, or if 16 are" with scenarios {
 test "fits that run at once get the replies that each gets alone" with scenarios {
   set_time_limit(120s)
   with_server(() => {
-    roomy_call = fit_call("kofi").replace(`"shafts":2,"pedals":2`, `"shafts":4,"pedals":4`)
+    roomy_call = small_fit("kofi").with_loom(shafts: 4, pedals: 4)
     roomy_replies = send("alone", [roomy_call])
     expect roomy_replies[0].contains(`"changed":0`)
 
-    calls: List<Text> = [fit_call("ama"), roomy_call, plain_call]
+    calls: List<Call> = [small_fit("ama"), roomy_call, plain_draft()]
     clients = simulate(only: [], () => tasks.map_index(3, n => send("client {n}", calls)))
     for replies in clients {
-      expect replies_to("ama", replies) == fit_replies("ama")
+      expect replies_to("ama", replies) == small_fit_replies("ama")
       expect replies_to("kofi", replies) == roomy_replies
       expect replies_to("a", replies) == [plain_reply]
     }
@@ -646,16 +639,15 @@ test "fits that run at once get the replies that each gets alone" with scenarios
 }
 
 // With three or four shafts, this gets a better suggestion in a later round.
-fn improving_call(id: Str, shafts: Int) -> Text {
-  call = `{"id":"ID","call":"fit","grid":["##.#...",".#.##.#","#....#.",".##..#.",".##..#.",`
-    + `"##.#.##","......."],"max_float":{"warp":2,"weft":2},"loom":{"shafts":N,"pedals":3}}`
-  call.replace("ID", id).replace("N", "{shafts}")
+fn improving_fit(id: Str, shafts: Int) -> Call {
+  rows = "##.#... .#.##.# #....#. .##..#. .##..#. ##.#.## ......."
+  fit_call(rows, warp: 2, weft: 2, shafts, pedals: 3).with_id(id)
 }
 
 test "fits that stream several suggestions get the same ones on a busy server" with scenarios {
   set_time_limit(120s)
   with_server(() => {
-    (ama, kofi) = (improving_call("ama", 3), improving_call("kofi", 4))
+    (ama, kofi) = (improving_fit("ama", shafts: 3), improving_fit("kofi", shafts: 4))
     alone = send("alone", [ama]) + send("alone", [kofi])
     for id in ["ama", "kofi"] {
       counts = replies_to(id, alone).filter_map(line => json.parse(line).at("changed").as_int())
@@ -663,11 +655,10 @@ test "fits that stream several suggestions get the same ones on a busy server" w
     }
 
     // The last client's first fit is canceled partway, and its id is used again.
-    cancel = `{"id":"ama","call":"cancel"}`
-    calls: List<List<Text>> = [
+    calls: List<List<Call>> = [
       [ama, kofi],
-      [kofi, plain_call, ama],
-      [slow_call("ama"), kofi, cancel, ama],
+      [kofi, plain_draft(), ama],
+      [slow_fit("ama"), kofi, cancel_call("ama"), ama],
     ]
     for replies in tasks.map_index(3, n => send("client {n}", calls[n])) {
       after_cancel = replies.find(done("ama", "canceled")).map(at => at + 1) else 0
@@ -679,43 +670,40 @@ test "fits that stream several suggestions get the same ones on a busy server" w
 // These faults only hit a connection's own task. fitting.tests has a fault in a search.
 test "a fault closes one connection, and harms nobody else" with scenarios {
   with_server(() => {
-    calls = "{fit_call("ama")}\n"
+    calls = "{small_fit("ama").line()}\n"
     answer = simulate(only: [:task_panic], () => write_bytes("unlucky", calls, 1s))
     replies = answer.bytes().utf8_lossy().lines().map(line => copy line)
     expect replies
-      == fit_replies("ama").first_items(if answer.is_closed() { replies.size } else { 2 })
-    expect send("designer", [fit_call("ama")]) == fit_replies("ama")
+      == small_fit_replies("ama").first_items(if answer.is_closed() { replies.size } else { 2 })
+    expect send("designer", [small_fit("ama")]) == small_fit_replies("ama")
   })
 }
 
 test "a client that leaves in the middle of a fit harms nobody" with scenarios {
   with_server(() => {
-    _ = write_bytes("hasty", "{slow_call("a")}\n", 0s)
+    _ = write_bytes("hasty", "{slow_fit("a").line()}\n", 0s)
     close("hasty")
-    expect send("designer", [fit_call("a")]) == fit_replies("a")
+    expect send("designer", [small_fit("a")]) == small_fit_replies("a")
   })
 }
 
 // The reply to this is larger than a connection holds, so the server has to wait for its client.
-fn flooding_call() -> Text {
-  picture = List.filled_by(64, row => (if row % 4 < 2 { "##.." } else { "..##" }).repeat(16))
-  `{"id":"flood","call":"floats","max_float":{"warp":1,"weft":1},"grid":GRID}`.replace(
-    "GRID",
-    json.encode(picture),
-  )
+fn flooding_call() -> Call {
+  rows = List.filled_by(64, row => (if row % 4 < 2 { "##.." } else { "..##" }).repeat(16))
+  floats_call(rows.join(" "), warp: 1, weft: 1).with_id("flood")
 }
 
 // Sends a fit and a flood, and reads nothing.
 fn stall(connection: Str) {
-  _ = write_bytes(connection, "{slow_call("a")}\n{flooding_call()}\n", 0s)
+  _ = write_bytes(connection, "{slow_fit("a").line()}\n{flooding_call().line()}\n", 0s)
 }
 
 test "a client that stops reading holds up nobody, and misses nothing if it's back within a minute"
     with scenarios {
   with_server(() => {
-    prompt = send("prompt", [slow_call("a"), flooding_call()])
+    prompt = send("prompt", [slow_fit("a"), flooding_call()])
     stall("slow")
-    expect send("designer", [fit_call("a")]) == fit_replies("a")
+    expect send("designer", [small_fit("a")]) == small_fit_replies("a")
     wait(55s)
 
     replies = send("slow", [])
@@ -730,19 +718,19 @@ test "a client that stops reading is dropped after a minute" with scenarios {
     wait(65s)
     late = write_bytes("slow", "", 1s)
     expect late.is_closed() and not late.bytes().contains(`"weft":`)
-    expect send("designer", [fit_call("a")]) == fit_replies("a")
+    expect send("designer", [small_fit("a")]) == small_fit_replies("a")
   })
 }
 
 // This already fits the loom, and its suggestion is larger than a connection holds.
-fn large_fit_call(id: Str) -> Text {
-  picture = List.filled_by(256, row => (if row % 2 == 0 { "#." } else { ".#" }).repeat(64))
-  fit_call(id).replace(`["###.",".#.#","#.#."]`, json.encode(picture))
+fn large_fit(id: Str) -> Call {
+  rows = List.filled_by(256, row => (if row % 2 == 0 { "#." } else { ".#" }).repeat(64))
+  fit_call(rows.join(" "), warp: 3, weft: 3, shafts: 2, pedals: 2).with_id(id)
 }
 
 test "a client may send a fit for each weaver before it reads anything" with scenarios {
   with_server(() => {
-    replies = send("designer", List.filled_by(16, n => large_fit_call("{n}")))
+    replies = send("designer", List.filled_by(16, n => large_fit("{n}")))
     for n in 0..16 {
       expect replies_to("{n}", replies) is [suggestion, ending]
         and suggestion.contains(`"changed":0,`)
@@ -753,7 +741,7 @@ test "a client may send a fit for each weaver before it reads anything" with sce
 
 test "a connection is closed a minute after its last fit ends" with scenarios {
   with_server(() => {
-    expect send("designer", [fit_call("a")]) == fit_replies("a")
+    expect send("designer", [small_fit("a")]) == small_fit_replies("a")
     wait(55s)
     expect send("designer", []).is_empty()
     wait(10s)
