@@ -39,7 +39,7 @@ test "a brief that some cloth meets is never called impossible" (
   if not find_all(brief).is_empty() { expect fewest_possible(brief) is none }
 }
 
-test "nor is one with a selvedge" (seed: u32) {
+test "a brief with a selvedge that some cloth meets is never called impossible" (seed: u32) {
   brief = tiny_edged_brief(seed)
   if not find_all(brief).is_empty() { expect fewest_possible(brief) is none }
 }

@@ -89,7 +89,8 @@ test "a protected block of twill on a blank ground gets a suggestion" with scena
   with_server(() => expect fewest_changes(call) <= 1024)
 }
 
-test "so does one on a solid ground, which slants the other way" with scenarios {
+test "a protected block of twill that slants right, on a solid ground, gets a suggestion"
+    with scenarios {
   set_time_limit(120s)
   block = square((row, column) => row is 21..=28 and column is 19..=30)
   design = square((row, column) => {

@@ -82,7 +82,7 @@ test "a selvedge that would be ragged at a seam makes a fit impossible" with sce
   })
 }
 
-test "any other repeat keeps its selvedge" with scenarios {
+test "a selvedge survives any repeat but an odd number of rows straight down" with scenarios {
   with_server(() => {
     odd = fit_call("### ### ###", warp: 2, weft: 2, shafts: 4, pedals: 4).with_selvedge(1)
     for call in [

@@ -39,7 +39,7 @@ test "nothing is suggested if everything is protected" {
   expect fewest_found(Brief { ..brief, protected: drawn("### ### ###") }) is none
 }
 
-test "odd briefs" {
+test "a single cell, a single row and an endless float limit get the fewest changes" {
   expect fewest_found(unprotected(drawn("#"), 1, 1, 1)) == 0
   expect fewest_found(unprotected(drawn("#####"), 2, 1, 1)) == 2
   expect fewest_found(unprotected(drawn("#.# .##"), 1, 1, Int.max_value())) == 2
@@ -47,19 +47,19 @@ test "odd briefs" {
 
 // The search isn't exact, so these five use fixed seeds. They guard its quality against later
 // edits.
-test "on tiny designs, it does as well as trying every cloth" {
+test "on tiny designs, the search does as well as trying every cloth" {
   set_time_limit(120s)
   brief = tiny_brief(each(0..60))
   expect fewest_found(brief) == fewest_possible(brief)
 }
 
-test "on tiny repeats, it does as well as trying every cloth" {
+test "on tiny repeats, the search does as well as trying every cloth" {
   set_time_limit(120s)
   brief = tiny_repeated_brief(each(0..60))
   expect fewest_found(brief) == fewest_possible(brief)
 }
 
-test "around a tiny selvedge, it does as well as trying every cloth" {
+test "around a tiny selvedge, the search does as well as trying every cloth" {
   set_time_limit(120s)
   brief = tiny_edged_brief(each(0..100))
   expect fewest_found(brief) == fewest_possible(brief)
@@ -84,7 +84,7 @@ test "a cloth that fits is recovered from under stray marks" {
   expect fewest_found(brief) is some(changed) and changed <= strays.marked_count()
 }
 
-test "so is one whose selvedge was drawn over" {
+test "a cloth whose selvedge was drawn over is recovered from under stray marks" {
   set_time_limit(120s)
   var rng = random.new(each(0..4))
 
@@ -154,7 +154,9 @@ test "with nothing protected, two shafts and two pedals get a suggestion at once
   expect search.run_round(brief) is not none
 }
 
-test "so does a repeat, unless it rules out every cloth" (seed: u32) {
+test "an unprotected repeat gets a suggestion at once, unless it rules out every cloth" (
+  seed: u32,
+) {
   var rng = random.new(seed)
   (height, width) = (rng.between(1, 8), rng.between(1, 8))
   brief = Brief {
@@ -166,7 +168,11 @@ test "so does a repeat, unless it rules out every cloth" (seed: u32) {
   expect (search.run_round(brief) is none) == not obstacle.find_all(brief).is_empty()
 }
 
-test "so does a selvedge, with or without a repeat" (seed: u32, edge: Selvedge, repeats: Bool) {
+test "an unprotected selvedge gets a suggestion at once, unless its repeat is hopeless" (
+  seed: u32,
+  edge: Selvedge,
+  repeats: Bool,
+) {
   var rng = random.new(seed)
   (height, width) = (rng.between(1, 6), rng.between(1, 18))
   brief = Brief {
