@@ -89,6 +89,16 @@ fn noise(height: Int, width: Int) -> List<Text> {
   draw(height, width, (_, _) => rng.chance(0.5))
 }
 
+fn fit_call(design: List<Text>, warp: Int, weft: Int, shafts: Int, pedals: Int) -> Call {
+  Call {
+    id: "",
+    call: "fit",
+    grid: design,
+    max_float: Limits { warp, weft },
+    loom: Loom { shafts, pedals },
+  }
+}
+
 fn basket_weave() -> List<Text> { draw(512, 512, (y, x) => (y / 2 + x / 2) % 2 == 0) }
 
 // The reply has as many loose threads as any can.
@@ -197,15 +207,9 @@ fn check_largest_fits(port: net.Port) {
   design =
     draw(1024, 256, (y, x) => ((x + y) % 4 == 0) != (distance[y % 64] + distance[x % 64] < 24))
   protected = draw(1024, 256, (y, x) => distance[y % 64] + distance[x % 64] < 6)
-  max_float = Limits { warp: 6, weft: 5 }
-  looms = [
-    Loom { shafts: 8, pedals: 8 },
-    Loom { shafts: 12, pedals: 16 },
-    Loom { shafts: 24, pedals: 20 },
-  ]
   var client = Client.new(port), running = Map<Text, Call>(), fewest = Map<Text, Int>()
-  for loom in looms {
-    call = Call { id: "{loom.shafts}", call: "fit", grid: design, protected, max_float, loom }
+  for (shafts, pedals) in [(8, 8), (12, 16), (24, 20)] {
+    call = Call { ..fit_call(design, warp: 6, weft: 5, shafts, pedals), id: "{shafts}", protected }
     client.send(call)
     running[call.id] = call
   }
@@ -301,12 +305,8 @@ fn run_fits(port: net.Port, calls: [Call]) -> List<List<Reply>> {
 // Here the searches' rounds really run side by side, on whichever thread is free.
 fn check_fits_on_a_busy_server(port: net.Port) {
   calls = [4, 6, 8].map(shafts => Call {
-    id: "",
-    call: "fit",
-    grid: noise(20, 16),
+    ..fit_call(noise(20, 16), warp: 4, weft: 3, shafts, pedals: 6),
     protected: draw(20, 16, (y, x) => y < 2 and x < 2),
-    max_float: Limits { warp: 4, weft: 3 },
-    loom: Loom { shafts, pedals: 6 },
   })
 
   alone = calls.map(call => run_fits(port, [call])[0])
@@ -320,16 +320,6 @@ fn check_fits_on_a_busy_server(port: net.Port) {
   }
 }
 
-fn open_fit(design: List<Text>, limit: Int, parts: Int) -> Call {
-  Call {
-    id: "",
-    call: "fit",
-    grid: design,
-    max_float: Limits { warp: limit, weft: limit },
-    loom: Loom { shafts: parts, pedals: parts },
-  }
-}
-
 // Returns a fit's replies on a connection of its own, and how long they took.
 fn time_fit(port: net.Port, call: Call) -> (List<Reply>, Duration) {
   began = Clock.monotonic()
@@ -340,7 +330,7 @@ fn time_fit(port: net.Port, call: Call) -> (List<Reply>, Duration) {
 // Runs four of the largest fits on each of four connections, until it's canceled. Each that ends is
 // started again, so that a fast machine doesn't get a lighter load.
 fn keep_busy(port: net.Port) {
-  large = open_fit(noise(1024, 256), 5, 8)
+  large = fit_call(noise(1024, 256), warp: 5, weft: 5, shafts: 8, pedals: 8)
   tasks.each_index(4, _ => {
     var client = Client.new(port)
     for n in 0..4 { client.send(Call { ..large, id: "{n}" }) }
@@ -358,13 +348,15 @@ fn keep_busy(port: net.Port) {
 // A fit that takes under half a second alone ends within ten, whatever its size, loom and limits.
 fn check_small_fits_among_large_ones(port: net.Port) {
   server = start_server(port, [exec.EnvVar { name: "STET_CORES", value: "4" }])
-  tiny = Call { ..open_fit(["##..##", ".##..#", "..##..", "#..##."], 2, 8), selvedge: 1 }
+  twill: List<Text> = ["##..##", ".##..#", "..##..", "#..##."]
+  tiny = Call { ..fit_call(twill, warp: 2, weft: 2, shafts: 8, pedals: 8), selvedge: 1 }
   (tiny_alone, _) = time_fit(port, tiny)
   ensure(tiny_alone is [.., best, _] and best.changed == 6, "a tiny fit missed its answer")
 
   var rng = random.new(7), small: List<(Call, List<Reply>)> = [(tiny, tiny_alone)]
   for side in [8, 16, 24, 32, 40, 48, 56, 64, 80] {
-    call = open_fit(noise(side, rng.between(side / 2, side)), rng.between(2, 6), rng.between(2, 12))
+    (width, limit, parts) = (rng.between(side / 2, side), rng.between(2, 6), rng.between(2, 12))
+    call = fit_call(noise(side, width), warp: limit, weft: limit, shafts: parts, pedals: parts)
     (alone, took) = time_fit(port, call)
     if took < 500ms { small.push((call, alone)) }
   }
@@ -388,12 +380,8 @@ fn check_small_fits_among_large_ones(port: net.Port) {
 // reads nothing until it has sent them all and closed its sending side.
 fn check_largest_batch(port: net.Port) {
   fit = Call {
-    id: "",
-    call: "fit",
-    grid: basket_weave(),
+    ..fit_call(basket_weave(), warp: 2, weft: 2, shafts: 2, pedals: 2),
     protected: basket_weave(),
-    max_float: Limits { warp: 2, weft: 2 },
-    loom: Loom { shafts: 2, pedals: 2 },
   }
 
   var client = Client.new(port)
@@ -420,12 +408,9 @@ fn check_largest_batch(port: net.Port) {
 // spot it, so the search runs for many seconds and sends nothing.
 fn hopeless_fit() -> Call {
   Call {
+    ..fit_call(noise(4096, 64), warp: 1, weft: 1, shafts: 64, pedals: 64),
     id: "slow",
-    call: "fit",
-    grid: noise(4096, 64),
     protected: draw(4096, 64, (y, x) => y == 0 and x % 2 == 0),
-    max_float: Limits { warp: 1, weft: 1 },
-    loom: Loom { shafts: 64, pedals: 64 },
   }
 }
 
