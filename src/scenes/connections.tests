@@ -4,17 +4,22 @@ import json
 import server/scenarios { checkpoint, close, send_sigterm, wait, write_bytes }
 import ../reply
 import ../main { with_server }
-import ./calls { Call, floats_call }
-import ./client { ask, replies_to, send }
+import ./calls { Call, draft_call, floats_call }
+import ./client { ask, ask_line, replies_to, send }
 import ./sample_calls { plain_draft, plain_reply, slow_fit, small_fit, small_fit_replies }
 
-// Sends a line on a connection of its own, which has to close. Returns the last error's message.
-fn parting_words(line: [u8]) -> Text {
-  answer = write_bytes("client {codec.hex(line)}", concat([line, "\n{plain_draft().line()}\n"]), 1s)
+// Expects just an error with no id, and that the connection has closed. Returns the message.
+fn last_error(answer: scenarios.Reply) -> Text {
   expect answer.is_closed()
   :error(reply.Error { id: none, message }) =
     json.decode<reply.Reply>(answer.bytes()) else panic("that isn't an error about the connection")
   message
+}
+
+// Sends a line on a connection of its own, which has to close before the call that follows it.
+fn parting_words(line: [u8]) -> Text {
+  lines = concat([line, "\n{plain_draft().line()}\n"])
+  last_error(write_bytes("client {codec.hex(line)}", lines, 1s))
 }
 
 const not_utf8 = "the line isn't UTF-8"
@@ -52,6 +57,27 @@ test "a call that's cut short or has a stray byte is told so, wherever that is" 
   })
 }
 
+test "a line may have a byte-order mark and a carriage return" with scenarios {
+  line = draft_call("#. .#").line()
+  with_server(() => {
+    expected = ask_line(line)
+    expect expected.starts_with(`{"reply":"draft","id":"a",`)
+    expect ask_line("\u{FEFF}{line}\r") == expected
+  })
+}
+
+test "a call may be padded to 1 MiB, and one more byte closes the connection" with scenarios {
+  line = draft_call("#. .#").line()
+  with_server(() => {
+    expected = ask_line(line)
+    expect expected.starts_with(`{"reply":"draft","id":"a",`)
+    expect ask_line(line.pad_end(1_048_576)) == expected
+
+    answer = write_bytes("designer", "{line.pad_end(1_048_577)}\n", 1s)
+    expect last_error(answer) == "a line may have at most 1048576 bytes"
+  })
+}
+
 test "a connection is closed a minute after its last fit ends" with scenarios {
   with_server(() => {
     expect send("designer", [small_fit("a")]) == small_fit_replies("a")
@@ -71,6 +97,17 @@ test "a shutdown doesn't wait for an idle client" with scenarios {
     expect since.exit_codes() == [0]
     elapsed_ms = checkpoint().at - since.at
     expect elapsed_ms < 1000
+  })
+}
+
+test "a waiting client is told of a shutdown, and its connection closes" with scenarios {
+  with_server(() => {
+    expect ask(plain_draft()) == plain_reply
+    send_sigterm()
+    answer = write_bytes("designer", "", 1s)
+    expect answer.bytes().utf8_lossy()
+      == `{"reply":"error","message":"the server is shutting down"}` + "\n"
+    expect answer.is_closed()
   })
 }
 

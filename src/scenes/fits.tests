@@ -2,6 +2,7 @@
 import json
 import server/scenarios
 import ../grid { Grid }
+import ../reply { Alteration, Done, Reply, Strip }
 import ../main { with_server }
 import ./calls { Call, fit_call, mirror, straight }
 import ./client { ask, done, expect_unchanged, last_suggestion, reason_against, send }
@@ -9,6 +10,11 @@ import ./sample_calls { small_fit, small_fit_replies }
 
 test "a fit sends its suggestion, and then says that it's done" with scenarios {
   with_server(() => expect send("designer", [small_fit("ama")]) == small_fit_replies("ama"))
+}
+
+test "protection that's null is as if left out" with scenarios {
+  call = small_fit("ama").with_json("protected", "null")
+  with_server(() => expect send("designer", [call]) == small_fit_replies("ama"))
 }
 
 test "a fit says why it's impossible if it knows, and else that it found nothing" with scenarios {
@@ -81,12 +87,35 @@ fn square(is_marked: fn(Int, Int) -> Bool) -> Text {
 
 fn fewest_changes(call: Call) -> Int { json.parse(last_suggestion(call)).at("changed").int() }
 
-test "a protected block of twill on a blank ground gets a suggestion" with scenarios {
-  set_time_limit(120s)
+fn twill_block_fit() -> Call {
   block = square((row, column) => row is 17..=32 and column is 17..=32)
   design = square((row, column) => row is 17..=32 and column is 17..=32 and (row + column) % 16 < 8)
-  call = fit_call(design, warp: 8, weft: 8, shafts: 16, pedals: 16).with_protected(block)
-  with_server(() => expect fewest_changes(call) <= 1024)
+  fit_call(design, warp: 8, weft: 8, shafts: 16, pedals: 16).with_protected(block)
+}
+
+test "a protected block of twill on a blank ground gets a suggestion" with scenarios {
+  set_time_limit(120s)
+  with_server(() => expect fewest_changes(twill_block_fit()) <= 1024)
+}
+
+fn decoded_replies(call: Call) -> List<Reply> {
+  send("designer", [call]).map(line => json.decode<Reply>(line))
+}
+
+test "a repeat of once each way gets the same twill as no repeat, and adds a strip" with scenarios {
+  set_time_limit(240s)
+  with_server(() => {
+    alone = decoded_replies(twill_block_fit())
+    repeated = decoded_replies(twill_block_fit().with_repeat(down: mirror(1), across: mirror(1)))
+    expect repeated is [.., :suggestion(best), :done(Done { outcome: :found, .. })]
+      and best.changed <= 1024
+    expect repeated.size == alone.size
+    for at, sent in repeated {
+      :suggestion(offer) = sent else continue
+      expect offer.strip is some(Strip { rows: 48, columns: 48, .. })
+      expect alone[at] == :suggestion(Alteration { ..offer, strip: none })
+    }
+  })
 }
 
 test "a protected block of twill that slants right, on a solid ground, gets a suggestion"

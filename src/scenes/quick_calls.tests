@@ -9,6 +9,15 @@ test "a draft gives the threading, the tie-up and the pedal order" with scenario
   with_server(() => { expect ask(plain_draft()) == plain_reply })
 }
 
+test "a thread that's never lifted has a shaft, and a row that lifts nothing has a pedal"
+    with scenarios {
+  with_server(() => {
+    expect ask(draft_call(".#. ... ##."))
+      == `{"reply":"draft","id":"a","setup":{"shafts":3,"pedals":3,"threading":[1,2,3],`
+        + `"tie_up":[".#.","...","##."],"pedal_order":[1,2,3]}}`
+  })
+}
+
 test "a draft with a repeat has the same setup, and measures the strip" with scenarios {
   with_server(() => {
     call = draft_call("##.. .##. ..## #..#")

@@ -82,6 +82,22 @@ test "a selvedge that would be ragged at a seam makes a fit impossible" with sce
   })
 }
 
+test "a reason names all three impossible repeats, and then the selvedge's protected cell"
+    with scenarios {
+  call = fit_call("### ### ###", warp: 1, weft: 1, shafts: 4, pedals: 4)
+    .with_protected("... #.. ...")
+    .with_selvedge(1)
+    .with_repeat(down: straight(2), across: straight(2))
+  with_server(() => {
+    expect reason_against(call).split_text("; ").list() == [
+      `the repeat "down" leaves a thread loose in any cloth with this many rows`,
+      `the repeat "across" leaves a thread loose in any cloth with this many columns`,
+      `the repeat "down" breaks the selvedge at every seam, which an even number of rows would cure`,
+      "the selvedge would change the protected cell in row 2, column 1",
+    ]
+  })
+}
+
 test "a selvedge survives any repeat but an odd number of rows straight down" with scenarios {
   with_server(() => {
     odd = fit_call("### ### ###", warp: 2, weft: 2, shafts: 4, pedals: 4).with_selvedge(1)

@@ -1,8 +1,8 @@
 // Fits that run beside other calls, on one connection or on several.
 import json
 import tasks
-import server/scenarios
-import ../main { with_server }
+import server/scenarios { wait }
+import ../main { with_busy_server, with_server }
 import ./calls { Call, cancel_call, fit_call }
 import ./client { done, refusal, replies_to, send }
 import ./sample_calls { plain_draft, plain_reply, slow_fit, small_fit, small_fit_replies }
@@ -20,6 +20,15 @@ test "a cancel ends a fit, and frees its id" with scenarios {
     replies = send("designer", [slow_fit("a"), cancel, small_fit("a")])
     expect replies.last_items(3) == [done("a", "canceled")] + small_fit_replies("a")
     expect refusal(cancel) == "no fit with this id is running"
+  })
+}
+
+test "a cancel can't reach a fit on another connection" with scenarios {
+  with_busy_server(() => {
+    expect send("weaver", [small_fit("a")]).is_empty()
+    expect refusal(cancel_call("a")) == "no fit with this id is running"
+    wait(10s)
+    expect send("weaver", []) == small_fit_replies("a")
   })
 }
 
