@@ -4,6 +4,7 @@ import semaphore
 import tasks
 import ./board { Fits, Job }
 import ./obstacle { Obstacle }
+import ./reason { explain }
 import ./reply { Alteration, Done, Reply, honors, says }
 import ./search/search { Search, allows_plain_weave }
 import ./suggestion { is_impossible }
@@ -80,13 +81,13 @@ fn stream_suggestions(job: Job) -> Done? {
     any found: List<Obstacle> {
       not found.is_empty()
         and (every one in found { obstacle.is_true_of(one, job.brief) })
-        and done.reason == obstacle.explain(found)
+        and done.reason == explain(found)
     }
   }
 
   blockers = try find_obstacles(job)
   if not blockers.is_empty() {
-    return Done { id: job.id, outcome: :impossible, reason: obstacle.explain(blockers) }
+    return Done { id: job.id, outcome: :impossible, reason: explain(blockers) }
   }
 
   var progress = Search.new()

@@ -1,6 +1,6 @@
 // Spots briefs that no cloth can meet, so that the designer learns at once what to give up. It
-// doesn't spot them all.
-part proofs/obstacle
+// doesn't spot them all. reason.stet puts what it finds into words.
+part specs/obstacle, proofs/obstacle
 
 import ./brief { Brief }
 import ./floats {
@@ -12,7 +12,7 @@ import ./selvedge { Selvedge }
 import ./setup { Setup }
 import ./suggestion { is_impossible, solves }
 
-// Rows and columns count from 0 here, and from 1 in the message.
+// Rows and columns count from 0 here, and from 1 in a reason.
 pub type Obstacle =
   | loose_down
   | loose_across
@@ -23,104 +23,6 @@ pub type Obstacle =
   | too_few_pedals(rows: List<Size>)
   | protected_in_selvedge(row: Size, column: Size)
   | with_selvedge(Obstacle)  // It only arises once the selvedge's cells count as protected too.
-
-pub Obstacle is Shown {
-  fn text(self) -> Text { describe(self, "the protected cells") }
-}
-
-fn describe(obstacle: Obstacle, cells: Str) -> Text {
-  match obstacle {
-    :loose_down => `the repeat "down" leaves a thread loose in any cloth with this many rows`
-    :loose_across => `the repeat "across" leaves a thread loose in any cloth with this many columns`
-    :ragged_seams =>
-      `the repeat "down" breaks the selvedge at every seam, which an even number of rows would cure`
-    :loose_column(column) => "{cells} in column {column + 1} leave a thread loose"
-    :loose_row(row) => "{cells} in row {row + 1} leave a thread loose"
-    :too_few_shafts(columns) => "{cells} need a shaft for each of columns {listed(columns)}"
-    :too_few_pedals(rows) => "{cells} need a pedal for each of rows {listed(rows)}"
-    :protected_in_selvedge(row, column) =>
-      "the selvedge would change the protected cell in row {row + 1}, column {column + 1}"
-    :with_selvedge(inner) => describe(inner, "the selvedge and any protected cells")
-  }
-}
-
-pub fn explain(obstacles: [Obstacle]) -> Text { obstacles.map(obstacle => "{obstacle}").join("; ") }
-
-fn listed(positions: [Size]) -> Text { positions.map(at => "{at + 1}").join(", ") }
-
-// The rows or columns that the obstacle names really are as its message says.
-pub spec fn is_true_of(obstacle: Obstacle, brief: Brief) -> Bool {
-  Brief { design, protected, max_float, loom, repeat, .. } = brief
-  Repeat { down, across } = Repeat.or_once(repeat)
-  match obstacle {
-    :loose_down => is_hopeless(down, design.height(), max_float.warp)
-    :loose_across => is_hopeless(across, design.width, max_float.weft)
-    :ragged_seams => brief.selvedge is not none
-      and design.height() % 2 == 1
-      and down.way is :straight
-      and down.times > 1
-    :loose_column(column) => column < design.width
-      and protects_long_float(
-        repeated(columns_of(design)[column], down),
-        repeated(columns_of(protected)[column], down),
-        max_float.warp,
-      )
-    :loose_row(row) => row < design.height()
-      and protects_long_float(
-        repeated(design.rows[row], across),
-        repeated(protected.rows[row], across),
-        max_float.weft,
-      )
-    :too_few_shafts(columns) => columns.size > loom.shafts
-      and must_all_differ(columns_of(design), columns_of(protected), columns)
-    :too_few_pedals(rows) =>
-      rows.size > loom.pedals and must_all_differ(design.rows, protected.rows, rows)
-    :protected_in_selvedge(row, column) => selvedge_would_change(brief, row, column)
-    :with_selvedge(inner) => brief.selvedge is some(edge) and is_true_of(inner, brief.pin(edge))
-  }
-}
-
-// The cell is protected, and isn't drawn as the selvedge would have it.
-pub spec fn selvedge_would_change(brief: Brief, row: Int, column: Int) -> Bool {
-  0 <= row < brief.design.height()
-    and 0 <= column < brief.design.width
-    and brief.protected.rows[row][column]
-    and not selvedge.allows(brief.selvedge, brief.design, row, column)
-}
-
-pub spec fn has_hopeless_repeat(brief: Brief) -> Bool {
-  is_true_of(:loose_down, brief)
-    or is_true_of(:loose_across, brief)
-    or is_true_of(:ragged_seams, brief)
-}
-
-pub spec fn has_protected_clash(brief: Brief) -> Bool {
-  any row in 0..brief.design.height() {
-    any column in 0..brief.design.width { selvedge_would_change(brief, row, column) }
-  }
-}
-
-// The thread has a stretch of more than `limit` protected cells, all on one face.
-spec fn protects_long_float(cells: [Bool], protected: [Bool], limit: Int) -> Bool {
-  any start in 0..cells.size {
-    stays_on_one_face(cells, start, start + limit + 1)
-      and every at in start..=start + limit { protected.get(at) == true }
-  }
-}
-
-// Each two of the chosen threads differ at a place where both are protected.
-spec fn must_all_differ(threads: [List<Bool>], protected: [List<Bool>], chosen: [Size]) -> Bool {
-  (every thread in chosen { thread < threads.size and thread < protected.size })
-    and every i, a in chosen {
-      every j, b in chosen {
-        i == j or any at in 0..threads[a].size {
-          protected[a].get(at) == true
-            and protected[b].get(at) == true
-            and threads[b].get(at) == not threads[a][at]
-        }
-      }
-    }
-}
 
 // Returns each way in which the repeat is hopeless, the first trouble with the protected cells, and
 // the first of them that the selvedge would change. Failing those, it counts the selvedge in.
@@ -267,33 +169,6 @@ fn is_loose(thread: [Cell], copies: Copies, limit: Length) -> Bool {
   start == 0 and face != :free and span > limit
 }
 
-proof fn protects_run(
-  drawn: [Bool],
-  protected: [Bool],
-  thread: [Cell],
-  copies: Copies,
-  limit: Length,
-) {
-  require drawn.size == thread.size, protected.size == thread.size
-  require every at, cell in thread { cell == cell_of(protected[at], drawn[at]) }
-
-  spec strip = repeated(thread, copies)
-
-  require any start in 0..strip.size { is_fixed_run(strip, start, start + limit + 1) }
-
-  spec (cells, marks) = (repeated(drawn, copies), repeated(protected, copies))
-  claim protects_long_float(cells, marks, limit)
-  claim protected.has(true)
-
-  prove every at, cell in strip { cell == cell_of(marks[at], cells[at]) }
-  prove every start in 0..strip.size {
-    if is_fixed_run(strip, start, start + limit + 1) {
-      stays_on_one_face(cells, start, start + limit + 1)
-        and every at in start..=start + limit { marks.get(at) == true }
-    }
-  }
-}
-
 spec fn all_clash(threads: [List<Cell>], chosen: [Size]) -> Bool {
   (every thread in chosen { thread < threads.size }) and every i in 0..chosen.size {
     every j in 0..chosen.size {
@@ -334,68 +209,4 @@ fn clash(a: [Cell], b: [Cell]) -> Bool {
   }
 
   false
-}
-
-// A designer is never told to give up a motif that some setup of the loom could have kept.
-proof fn makes_impossible(obstacle: Obstacle, brief: Brief) {
-  require is_true_of(obstacle, brief)
-  claim is_impossible(brief)
-
-  prove every setup: Setup {
-    every cloth: Grid { not solves(brief, setup, cloth) }
-  } by {
-    rules_out(obstacle, brief, setup, cloth)
-  }
-}
-
-proof fn rules_out(obstacle: Obstacle, brief: Brief, setup: Setup, cloth: Grid) {
-  require is_true_of(obstacle, brief)
-  claim not solves(brief, setup, cloth)
-
-  if solves(brief, setup, cloth) {
-    Brief { design, protected, max_float, .. } = brief
-    Repeat { down, across } = Repeat.or_once(brief.repeat)
-    match obstacle {
-      :loose_down => stays_hopeless(columns_of(cloth)[0], down, max_float.warp)
-      :loose_across => stays_hopeless(cloth.rows[0], across, max_float.weft)
-      :ragged_seams => selvedge.holds_unless_broken(cloth, brief.selvedge, down)
-      :loose_column(column) => stays_loose(
-        repeated(columns_of(design)[column], down),
-        repeated(columns_of(protected)[column], down),
-        repeated(columns_of(cloth)[column], down),
-        max_float.warp,
-      )
-      :loose_row(row) => stays_loose(
-        repeated(design.rows[row], across),
-        repeated(protected.rows[row], across),
-        repeated(cloth.rows[row], across),
-        max_float.weft,
-      )
-      :too_few_shafts(columns) =>
-        pigeonhole_in_range(columns, column => setup.threading[column], 0, setup.shafts())
-      :too_few_pedals(rows) =>
-        pigeonhole_in_range(rows, row => setup.pedal_order[row], 0, setup.pedals())
-      :protected_in_selvedge(_, _) => {}
-      :with_selvedge(inner) => if brief.selvedge is some(edge) {
-        rules_out(inner, brief.pin(edge), setup, cloth)
-      }
-    }
-  }
-}
-
-proof fn stays_loose(drawn: [Bool], protected: [Bool], woven: [Bool], limit: Length) {
-  require protects_long_float(drawn, protected, limit)
-  require drawn.size == woven.size, protected.size == woven.size
-  require every at in 0..woven.size {
-    if protected[at] { woven[at] == drawn[at] }
-  }
-
-  claim not is_held_down(woven, limit)
-
-  prove every start in 0..drawn.size {
-    if stays_on_one_face(drawn, start, start + limit + 1)
-        and (every at in start..=start + limit { protected.get(at) == true }) {
-      not is_held_down(woven, limit)
-    }
-  }
 }

@@ -1,6 +1,7 @@
 import random
 import ./brief { Loom }
 import ./floats { FloatLimits }
+import ./reason { explain }
 import ./repeat { Way }
 import ./samples {
   drawn, fewest_possible, random_grid, random_repeat, tiny_brief, tiny_edged_brief,
@@ -8,7 +9,7 @@ import ./samples {
 }
 
 fn reason(brief: Brief, protected: Str) -> Text? {
-  find(Brief { ..brief, protected: drawn(protected) }).map(found => "{found}")
+  find(Brief { ..brief, protected: drawn(protected) }).map(found => explain([found]))
 }
 
 test "a protected float that's too long is named" {
@@ -109,7 +110,7 @@ test "a reason's words name threads that clash, and no protected float is missed
 
   rows = fixed_cells(brief.design, brief.protected)
   columns = fixed_cells(brief.design.transposed(), brief.protected.transposed())
-  said = find(brief).map(found => "{found}") else ""
+  said = find(brief).map(found => explain([found])) else ""
   expect said.contains("loose")
     == (columns.any(thread => has_long_float(thread, brief.max_float.warp))
       or rows.any(thread => has_long_float(thread, brief.max_float.weft)))
