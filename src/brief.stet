@@ -18,11 +18,6 @@ pub data Brief {
   selvedge: Selvedge? = none,
 } where design.width > 0 and design.height() > 0 and protected.has_shape_of(design)
 
-// Says whether the repeat would break the selvedge at each seam, whatever the cloth.
-pub fn Brief.has_ragged_seams(self) -> Bool {
-  @selvedge is not none and selvedge.breaks_at_seams(Repeat.or_once(@repeat).down, @design.height())
-}
-
 // The same brief with the selvedge drawn in and protected, like one more motif. Unless that alters
 // a protected cell, the same cloths meet both briefs, and they rank alike by their changes.
 pub fn Brief.pin(self, edge: Selvedge) -> Brief {

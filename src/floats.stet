@@ -173,13 +173,20 @@ pub spec fn is_held_down(cells: [Bool], limit: Int) -> Bool {
   }
 }
 
-// The two kinds of repeat that rule out every cloth. A limit of 1 makes a thread change face at
-// every line, so after an odd number it meets its next copy on the same face. And on a single line,
-// it never changes face.
+// Once it's repeated, every thread of this many lines has a float that's over the limit. A limit of
+// 1 makes a thread change face at every line, so after an odd number it meets its next copy on the
+// same face. And on a single line, it never changes face.
 pub spec fn is_hopeless(copies: Copies, lines: Int, limit: Int) -> Bool {
   copies.way is :straight
     and ((lines % 2 == 1 and copies.times > 1 and limit == 1)
       or (lines == 1 and copies.times > limit))
+}
+
+pub fn loosens_every_thread(copies: Copies, lines: Size, limit: Length) -> Bool {
+  claim result == is_hopeless(copies, lines, limit)
+
+  if copies.way is :mirror or copies.times == 1 { return false }
+  if lines == 1 { copies.times > limit } else { lines % 2 == 1 and limit == 1 }
 }
 
 pub fn FloatLimits.allow(self, cloth: Grid, repeat: Repeat) -> Bool {

@@ -4,7 +4,8 @@ part specs/obstacle, proofs/obstacle
 
 import ./brief { Brief }
 import ./floats {
-  Length, is_held_down, is_hopeless, plain_thread_holds, stays_hopeless, stays_on_one_face,
+  Length, is_held_down, is_hopeless, loosens_every_thread, plain_thread_holds, stays_hopeless,
+  stays_on_one_face,
 }
 import ./grid { Grid, columns_of, is_blank }
 import ./repeat { Copies, Repeat, first_copy, repeated }
@@ -46,28 +47,34 @@ pub fn find_all(brief: Brief) -> List<Obstacle> {
 
   claim if has_protected_clash(brief) { result.any(one => one is :protected_in_selvedge(_, _)) }
 
-  Repeat { down, across } = Repeat.or_once(brief.repeat)
-  var found = List<Obstacle>()
-  if loosens_every_thread(down, brief.design.height(), brief.max_float.warp) {
-    found.push(:loose_down)
-  }
-
-  if loosens_every_thread(across, brief.design.width, brief.max_float.weft) {
-    found.push(:loose_across)
-  }
-
-  if brief.has_ragged_seams() { found.push(:ragged_seams) }
-  if find(brief) is some(obstacle) { found.push(obstacle) }
+  var found = find_in_repeat(brief)
+  if find_in_protected_cells(brief) is some(obstacle) { found.push(obstacle) }
 
   edge = brief.selvedge else return found
   if find_in_selvedge(brief, edge) is some(obstacle) { found.push(obstacle) }
-  if found.is_empty() and find(brief.pin(edge)) is some(obstacle) {
+  if found.is_empty() and find_in_protected_cells(brief.pin(edge)) is some(obstacle) {
     found.push(:with_selvedge(obstacle))
   }
 
   found
 }
 
+// The three impossible repeats are one trouble, which is a limit that no thread could keep to. They
+// differ in whose limit it is: the warp's, the weft's or the selvedge's.
+fn find_in_repeat(brief: Brief) -> List<Obstacle> {
+  Repeat { down, across } = Repeat.or_once(brief.repeat)
+  (rows, columns) = (brief.design.height(), brief.design.width)
+  var found = List<Obstacle>()
+  if loosens_every_thread(down, rows, brief.max_float.warp) { found.push(:loose_down) }
+  if loosens_every_thread(across, columns, brief.max_float.weft) { found.push(:loose_across) }
+  if brief.selvedge is not none and loosens_every_thread(down, rows, selvedge.max_float) {
+    found.push(:ragged_seams)
+  }
+
+  found
+}
+
+// Returns the first protected cell that the selvedge would change.
 fn find_in_selvedge(brief: Brief, edge: Selvedge) -> Obstacle? {
   for row, cells in selvedge.draw_on(edge, brief.design).rows {
     for column, cell in cells {
@@ -80,12 +87,8 @@ fn find_in_selvedge(brief: Brief, edge: Selvedge) -> Obstacle? {
   none
 }
 
-fn loosens_every_thread(copies: Copies, lines: Size, limit: Length) -> Bool {
-  if copies.way is :mirror or copies.times == 1 { return false }
-  if lines == 1 { copies.times > limit } else { lines % 2 == 1 and limit == 1 }
-}
-
-fn find(brief: Brief) -> Obstacle? {
+// Returns the first float that they make too long, or else threads that the loom can't keep apart.
+fn find_in_protected_cells(brief: Brief) -> Obstacle? {
   claim if result is some(obstacle) { is_true_of(obstacle, brief) }
   claim if is_blank(brief.protected) { result is none }
 

@@ -9,7 +9,8 @@ import ./samples {
 }
 
 fn reason(brief: Brief, protected: Str) -> Text? {
-  find(Brief { ..brief, protected: drawn(protected) }).map(found => explain([found]))
+  find_in_protected_cells(Brief { ..brief, protected: drawn(protected) })
+    .map(found => explain([found]))
 }
 
 test "a protected float that's too long is named" {
@@ -110,7 +111,7 @@ test "a reason's words name threads that clash, and no protected float is missed
 
   rows = fixed_cells(brief.design, brief.protected)
   columns = fixed_cells(brief.design.transposed(), brief.protected.transposed())
-  said = find(brief).map(found => explain([found])) else ""
+  said = find_in_protected_cells(brief).map(found => explain([found])) else ""
   expect said.contains("loose")
     == (columns.any(thread => has_long_float(thread, brief.max_float.warp))
       or rows.any(thread => has_long_float(thread, brief.max_float.weft)))
@@ -149,7 +150,7 @@ test "a protected float is named just if it's too long in the strip" {
     .find_where(thread => has_long_float(thread, brief.max_float.warp))
   row = fixed_cells(design, protected)
     .find_where(thread => has_long_float(thread, brief.max_float.weft))
-  expect find(brief)
+  expect find_in_protected_cells(brief)
     == (column.map(at => Obstacle.loose_column(at)) else row.map(at => Obstacle.loose_row(at)))
 }
 

@@ -1,9 +1,13 @@
 // The columns of plain weave at each side of a grid, which give a strip a firm edge.
+import ./floats { Length, is_hopeless, loosens_every_thread }
 import ./grid { Grid, columns_of }
 import ./repeat { Copies, first_copy, next_copies, repeated, source, strip_size }
 
 // How many columns it takes at each side.
 pub type Selvedge = Int where 1 <= it <= 8
+
+// Its threads are plain weave, so they change face at every row.
+pub const max_float: Length = 1
 
 // This and `allows` follow README.md, which counts rows and columns from 1.
 pub spec fn is_in_selvedge(columns: Selvedge, width: Int, column: Int) -> Bool {
@@ -35,20 +39,25 @@ pub spec fn has_firm_edges(cloth: Grid, asked: Selvedge?, down: Copies) -> Bool 
   }
 }
 
-// Says whether each copy would begin on the face where the one before it ended.
-pub fn breaks_at_seams(down: Copies, rows: Size) -> Bool {
-  down.way is :straight and down.times > 1 and rows % 2 == 1
+// Says whether the cloth has the selvedge, and keeps it when it's repeated.
+pub fn is_firm(selvedge: Selvedge, cloth: Grid, down: Copies) -> Bool {
+  require cloth.width > 0, cloth.height() > 0
+  claim result == has_firm_edges(cloth, selvedge, down)
+
+  if draw_on(selvedge, cloth) != cloth { return false }
+  proof holds_unless_broken(cloth, selvedge, down)
+  not loosens_every_thread(down, cloth.height(), max_float)
 }
 
-// A cloth's selvedge runs on through the strip, unless the repeat is of that kind.
+// A cloth's selvedge runs on through the strip, unless no thread could change face at every row.
 pub proof fn holds_unless_broken(cloth: Grid, asked: Selvedge?, down: Copies) {
   require has_selvedge(cloth, asked), cloth.width > 0, cloth.height() > 0
   claim has_firm_edges(cloth, asked, down)
-    == (asked is none or not breaks_at_seams(down, cloth.height()))
+    == (asked is none or not is_hopeless(down, cloth.height(), 1))
 
   rows = cloth.height()
   first_copy(down, rows)
-  if breaks_at_seams(down, rows) {
+  if is_hopeless(down, rows, 1) {
     next_copies(down, rows, rows)
   } else {
     // Each of the strip's odd rows is an odd row of the grid, and likewise for the even ones.

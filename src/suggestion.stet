@@ -23,13 +23,12 @@ pub fn Suggestion.vet(brief: Brief, take cloth: Grid) -> Suggestion? {
   claim (result is not none) == any setup: Setup { solves(brief, setup, cloth) }
   claim if result is some(suggestion) { suggestion.grid == cloth and meets(suggestion, brief) }
 
-  if brief.selvedge is some(edge) and selvedge.draw_on(edge, cloth) != cloth { return none }
-  proof selvedge.holds_unless_broken(cloth, brief.selvedge, Repeat.or_once(brief.repeat).down)
-  if brief.has_ragged_seams() { return none }
+  repeat = Repeat.or_once(brief.repeat)
+  if brief.selvedge is some(edge) and not selvedge.is_firm(edge, cloth, repeat.down) { return none }
 
   setup = Setup.derive(cloth)
   if setup.shafts() > brief.loom.shafts or setup.pedals() > brief.loom.pedals { return none }
-  if not brief.max_float.allow(cloth, Repeat.or_once(brief.repeat)) { return none }
+  if not brief.max_float.allow(cloth, repeat) { return none }
 
   changes = brief.design.differences(cloth)
   if changes.overlaps(brief.protected) { return none }
