@@ -6,7 +6,8 @@ import ./board { Fits, Job }
 import ./obstacle { Obstacle }
 import ./reason { explain }
 import ./reply { Alteration, Done, Reply, honors, says }
-import ./search/search { Search, allows_plain_weave }
+import ./search/plain_weave { allows_plain_weave }
+import ./search/search { Search }
 import ./suggestion { is_impossible }
 
 // The searches of all connections take turns with the helper threads, in order. They wait here, and

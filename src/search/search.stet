@@ -3,13 +3,10 @@
 // been found so far, or stop. It counts work and not time, so a brief always gets the same answers.
 import random { Rng }
 import ../brief { Brief }
-import ../floats { is_held_down, plain_thread_holds }
-import ../grid { Grid, columns_of, is_blank }
-import ../obstacle { has_hopeless_repeat }
-import ../repeat { Repeat, repeated }
-import ../selvedge { Selvedge, has_selvedge }
-import ../setup { Setup, weaves }
-import ../suggestion { Suggestion, has_no_loose_thread, meets, solves }
+import ../selvedge
+import ../setup { Setup }
+import ../suggestion { Suggestion, meets, solves }
+import ./plain_weave { allows_plain_weave }
 import ./polish { Trial, polish }
 import ./rough
 import ./twill
@@ -36,14 +33,6 @@ pub spec fn Search.is_new(self) -> Bool { @rounds == 0 }
 // The design with just the forced changes is tried first, so one more can't be beaten either.
 pub fn Search.is_finished(self) -> Bool {
   @rounds >= max_rounds or (@fewest_changes is some(fewest) and fewest <= @forced_changes + 1)
-}
-
-// Such a brief always gets a suggestion.
-pub spec fn allows_plain_weave(brief: Brief) -> Bool {
-  is_blank(brief.protected)
-    and brief.loom.shafts >= 2
-    and brief.loom.pedals >= 2
-    and not has_hopeless_repeat(brief)
 }
 
 // Returns a suggestion if this round found one with fewer changes than any before it.
@@ -82,17 +71,12 @@ pub fn Search.run_round(edit self, brief: Brief) -> Suggestion? {
     found = Suggestion.vet(brief, @best_trial(aim).setup.weave())
 
     // The twill never leads the trials, so it can't make them end any worse.
-    if @rounds == 0 and vetted_twill(brief) is some(other) {
+    if @rounds == 0 and twill.suggest(brief) is some(other) {
       if found is not some(polished) or other.changed < polished.changed { found = other }
     }
   }
 
-  if found is none and @rounds == 0 {
-    plain = plain_weave(brief.design)
-    proof plain_weave_holds(brief, plain)
-    proof selvedge.holds_unless_broken(plain, brief.selvedge, Repeat.or_once(brief.repeat).down)
-    found = Suggestion.vet(brief, plain)
-  }
+  if found is none and @rounds == 0 { found = plain_weave.suggest(brief) }
 
   @rounds += 1
 
@@ -139,55 +123,4 @@ fn Search.run_trial(edit self, brief: Brief) -> Trial {
   }
 
   trial
-}
-
-// Twills are only tried where there's no seam or selvedge to fit them to.
-fn vetted_twill(brief: Brief) -> Suggestion? {
-  claim if result is some(found) { meets(found, brief) }
-
-  Repeat { down, across } = Repeat.or_once(brief.repeat)
-  if down.times > 1 or across.times > 1 or brief.selvedge is not none { return none }
-  Suggestion.vet(brief, try twill.nearest(brief))
-}
-
-// The last resort, which has every selvedge and no floats at all, and fits any loom with two shafts
-// and two pedals.
-fn plain_weave(design: Grid) -> Grid {
-  claim result.has_shape_of(design)
-  claim every asked: Selvedge? { has_selvedge(result, asked) }
-  claim every thread in result.rows { is_held_down(thread, 1) }
-  claim every thread in columns_of(result) { is_held_down(thread, 1) }
-  claim any setup: Setup {
-    weaves(setup, result) and setup.shafts() == 2 and setup.pedals() == 2
-  }
-
-  alternating = Setup {
-    threading: List.filled_by(design.width, column => Size(column % 2)),
-    tie_up: Grid.filled_by(2, 2, (pedal, shaft) => pedal == shaft),
-    pedal_order: List.filled_by(design.height(), row => Size(row % 2)),
-  }
-
-  alternating.weave()
-}
-
-proof fn plain_weave_holds(brief: Brief, cloth: Grid) {
-  require cloth.has_shape_of(brief.design)
-  require every thread in cloth.rows { is_held_down(thread, 1) }
-  require every thread in columns_of(cloth) { is_held_down(thread, 1) }
-  claim has_hopeless_repeat(brief) or has_no_loose_thread(brief, cloth)
-
-  if has_hopeless_repeat(brief) { return }
-  Repeat { down, across } = Repeat.or_once(brief.repeat)
-  prove every thread in columns_of(cloth) {
-    is_held_down(repeated(thread, down), brief.max_float.warp)
-  } by {
-    plain_thread_holds(thread, down, brief.max_float.warp)
-  }
-
-  // The weft holds for the same reason as the warp.
-  prove every thread in cloth.rows {
-    is_held_down(repeated(thread, across), brief.max_float.weft)
-  } by {
-    plain_thread_holds(thread, across, brief.max_float.weft)
-  }
 }

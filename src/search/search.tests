@@ -1,10 +1,13 @@
 import ../brief { Loom }
 import ../floats { FloatLimits }
-import ../repeat { once }
+import ../grid { Grid }
+import ../obstacle
+import ../repeat { Repeat, once }
 import ../samples {
   drawn, fewest_possible, random_grid, random_repeat, random_setup, tiny_brief, tiny_edged_brief,
   tiny_repeated_brief, twill_cloth, unprotected,
 }
+import ../selvedge { Selvedge }
 
 fn fewest_found(brief: Brief) -> Int? {
   var search = Search.new()

@@ -2,6 +2,8 @@
 // twill to the whole cloth, but there are few enough twills to try them all.
 import ../brief { Brief }
 import ../grid { Grid }
+import ../repeat { Repeat }
+import ../suggestion { Suggestion, meets }
 
 // Which way a twill's runs move in each next row.
 type Slant = left | right
@@ -9,9 +11,19 @@ type Slant = left | right
 // A twill lifts whole diagonals: of every `period`, the `lifted` that begin at `start`.
 data Twill { slant: Slant, period: Int, start: Int, lifted: Int }
 
+// Returns the nearest twill, if that meets the brief. Twills are only tried where there's no seam
+// or selvedge to fit them to.
+pub fn suggest(brief: Brief) -> Suggestion? {
+  claim if result is some(found) { meets(found, brief) }
+
+  Repeat { down, across } = Repeat.or_once(brief.repeat)
+  if down.times > 1 or across.times > 1 or brief.selvedge is not none { return none }
+  Suggestion.vet(brief, try nearest(brief))
+}
+
 // Of the twills whose runs are within both float limits and the loom, returns the one that changes
 // the fewest cells. It only changes a protected cell if they all do.
-pub fn nearest(brief: Brief) -> Grid? {
+fn nearest(brief: Brief) -> Grid? {
   longest_run = min(brief.max_float.warp, brief.max_float.weft)
   var best: Twill? = none, lowest_cost = Int.max_value()
   for slant in Slant.all {
