@@ -2,7 +2,7 @@
 import ./floats { FloatLimits }
 import ./grid { Grid }
 import ./repeat { Repeat }
-import ./selvedge { Selvedge, is_in_selvedge }
+import ./selvedge { Selvedge, has_selvedge, is_in_selvedge }
 
 // Far more than a loom with pedals has.
 pub type PartCount = Int where 1 <= it <= 64
@@ -17,6 +17,17 @@ pub data Brief {
   repeat: Repeat? = none,
   selvedge: Selvedge? = none,
 } where design.width > 0 and design.height() > 0 and protected.has_shape_of(design)
+
+// Any selvedge is drawn in the design, and its cells are protected.
+pub spec fn is_pinned(brief: Brief) -> Bool {
+  has_selvedge(brief.design, brief.selvedge) and every row in 0..brief.design.height() {
+    every column in 0..brief.design.width {
+      if brief.selvedge is some(edge) and is_in_selvedge(edge, brief.design.width, column) {
+        brief.protected.rows[row][column]
+      }
+    }
+  }
+}
 
 // The same brief with the selvedge drawn in and protected, like one more motif. Unless that alters
 // a protected cell, the same cloths meet both briefs, and they rank alike by their changes.

@@ -1,7 +1,7 @@
 // Improves a rough setup until no move helps. While it still breaks the brief, the price of that
 // rises, and the moves go on.
 import random { Rng }
-import ../brief { Brief }
+import ../brief { Brief, is_pinned }
 import ../repeat { Repeat }
 import ../selvedge
 import ../setup { Setup }
@@ -24,16 +24,19 @@ pub data Trial {
 // Lower is better.
 pub fn Trial.score(self) -> (Int, Int) { (@faults, @changed) }
 
-pub fn polish(brief: Brief, take rough: Setup, edit rng: Rng) -> Trial {
-  var costs = opening_costs(brief, edit rng), setup = rough, sweeps = 0, price_rises = 0
+// It only aims at the design and guards the protected cells, so any selvedge has to be pinned.
+pub fn polish(pinned: Brief, take rough: Setup, edit rng: Rng) -> Trial {
+  proved require is_pinned(pinned)
+
+  var costs = opening_costs(pinned, edit rng), setup = rough, sweeps = 0, price_rises = 0
   loop {
     sweeps += settle(edit setup, costs)
-    changes = brief.design.differences(setup.weave())
+    changes = pinned.design.differences(setup.weave())
     excess = moves.total_excess(setup, costs.max_float, costs.repeat)
     if excess > 0 { costs.float_penalty *= price_factor }
 
     var faults = excess
-    for row, cells in brief.protected.rows {
+    for row, cells in pinned.protected.rows {
       for column, is_protected in cells {
         if is_protected and changes.rows[row][column] {
           faults += 1
@@ -51,29 +54,31 @@ pub fn polish(brief: Brief, take rough: Setup, edit rng: Rng) -> Trial {
 }
 
 // Low prices find fewer changes, and high ones keep a rough setup's good structure, so they vary.
-fn opening_costs(brief: Brief, edit rng: Rng) -> Costs {
+fn opening_costs(pinned: Brief, edit rng: Rng) -> Costs {
+  proved require is_pinned(pinned)
+
   protected_cost = change_cost << rng.between(1, 6)
 
   // A selvedge cell has to outweigh its whole row, or a wide row would take a pedal that spoils it.
-  selvedge_cost = 4 * change_cost * brief.design.width
+  selvedge_cost = 4 * change_cost * pinned.design.width
   lifting = List.filled_by(
-    brief.design.height(),
-    row => List.filled_by(brief.design.width, column => {
-      cost = if not brief.protected.rows[row][column] {
+    pinned.design.height(),
+    row => List.filled_by(pinned.design.width, column => {
+      cost = if not pinned.protected.rows[row][column] {
         change_cost
-      } else if brief.selvedge is some(edge) and selvedge.covers(edge, brief.design, column) {
+      } else if pinned.selvedge is some(edge) and selvedge.covers(edge, pinned.design, column) {
         selvedge_cost
       } else {
         protected_cost
       }
 
-      if brief.design.rows[row][column] { -cost } else { cost }
+      if pinned.design.rows[row][column] { -cost } else { cost }
     }),
   )
   Costs {
     lifting,
-    max_float: brief.max_float,
-    repeat: Repeat.or_once(brief.repeat),
+    max_float: pinned.max_float,
+    repeat: Repeat.or_once(pinned.repeat),
     float_penalty: 1 << rng.between(1, 6),
   }
 }

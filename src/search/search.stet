@@ -2,7 +2,7 @@
 // NP-hard, so this is a local search. It runs in short rounds, so that its caller can send what's
 // been found so far, or stop. It counts work and not time, so a brief always gets the same answers.
 import random { Rng }
-import ../brief { Brief }
+import ../brief { Brief, is_pinned }
 import ../selvedge
 import ../setup { Setup }
 import ../suggestion { Suggestion, meets, solves }
@@ -60,24 +60,9 @@ pub fn Search.run_round(edit self, brief: Brief) -> Suggestion? {
   claim if (old self).is_new() and allows_plain_weave(brief) { result is not none }
 
   // The search aims at the design with its selvedge, but what it finds is held to the brief itself.
-  pinned = brief.selvedge.map(edge => brief.pin(edge))
-  aim = pinned else brief
-  if @rounds == 0 and pinned is not none {
-    @forced_changes = brief.design.differences(aim.design).marked_count()
-  }
-
-  var found = if @rounds == 0 { Suggestion.vet(brief, aim.design) } else { none }
-  if found is none {
-    found = Suggestion.vet(brief, @best_trial(aim).setup.weave())
-
-    // The twill never leads the trials, so it can't make them end any worse.
-    if @rounds == 0 and twill.suggest(brief) is some(other) {
-      if found is not some(polished) or other.changed < polished.changed { found = other }
-    }
-  }
-
-  if found is none and @rounds == 0 { found = plain_weave.suggest(brief) }
-
+  edged = brief.selvedge.map(edge => brief.pin(edge))
+  pinned = edged else brief
+  found = if @rounds == 0 { @first_round(brief, pinned) } else { @trial_round(brief, pinned) }
   @rounds += 1
 
   best = try found
@@ -86,15 +71,49 @@ pub fn Search.run_round(edit self, brief: Brief) -> Suggestion? {
   best
 }
 
+// The first round tries the design as it's drawn, then the better of the trials and the nearest
+// twill, and plain weave if all of those fail.
+fn Search.first_round(edit self, brief: Brief, pinned: Brief) -> Suggestion? {
+  proved require is_pinned(pinned)
+
+  if brief.selvedge is not none {
+    @forced_changes = brief.design.differences(pinned.design).marked_count()
+  }
+
+  if Suggestion.vet(brief, pinned.design) is some(as_drawn) { return as_drawn }
+
+  // The twill never leads the trials, so it can't make them end any worse.
+  polished = @trial_round(brief, pinned)
+  better_of(polished, twill.suggest(brief)) else plain_weave.suggest(brief)
+}
+
+// Runs more trials, which is all that a later round does.
+fn Search.trial_round(edit self, brief: Brief, pinned: Brief) -> Suggestion? {
+  proved require is_pinned(pinned)
+
+  Suggestion.vet(brief, @best_trial(pinned).setup.weave())
+}
+
+// Returns the one with fewer changes, or the first if they tie.
+fn better_of(take first: Suggestion?, take second: Suggestion?) -> Suggestion? {
+  if first is some(a) and (second is not some(b) or a.changed <= b.changed) {
+    first
+  } else {
+    second
+  }
+}
+
 fn Search.is_beaten_by(self, changed: Int) -> Bool { changed < (@fewest_changes else return true) }
 
-fn Search.best_trial(edit self, brief: Brief) -> Trial {
-  (height, width) = (brief.design.height(), brief.design.width)
-  sweep_work = height * width + brief.loom.shafts * brief.loom.pedals * (height + width)
-  var best = @run_trial(brief), sweeps = best.sweeps
+fn Search.best_trial(edit self, pinned: Brief) -> Trial {
+  proved require is_pinned(pinned)
+
+  (height, width) = (pinned.design.height(), pinned.design.width)
+  sweep_work = height * width + pinned.loom.shafts * pinned.loom.pedals * (height + width)
+  var best = @run_trial(pinned), sweeps = best.sweeps
   for _ in 1..trials_per_round {
     if sweeps * sweep_work >= work_per_round { break }
-    trial = @run_trial(brief)
+    trial = @run_trial(pinned)
     sweeps += trial.sweeps
     if trial.score() < best.score() { best = trial }
   }
@@ -103,14 +122,16 @@ fn Search.best_trial(edit self, brief: Brief) -> Trial {
 }
 
 // Most trials vary the leading setup, and the rest start afresh.
-fn Search.run_trial(edit self, brief: Brief) -> Trial {
+fn Search.run_trial(edit self, pinned: Brief) -> Trial {
+  proved require is_pinned(pinned)
+
   start = if @leader is some(leader) and @rng.chance(0.7) {
-    rough.from_setup(brief.design, leader.setup, edit @rng)
+    rough.from_setup(pinned.design, leader.setup, edit @rng)
   } else {
-    rough.from_design(brief, edit @rng)
+    rough.from_design(pinned, edit @rng)
   }
 
-  trial = polish(brief, start, edit @rng)
+  trial = polish(pinned, start, edit @rng)
   @stale_trials += 1
   match @leader?.score() {
     some(lead) if lead <= trial.score() and @stale_trials < max_stale_trials => {
