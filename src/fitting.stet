@@ -1,6 +1,5 @@
 // Runs one connection's searches on helper threads, and posts what they find.
 import cores
-import semaphore
 import tasks
 import ./board { Fits, Job }
 import ./obstacle { Obstacle }
@@ -9,21 +8,11 @@ import ./reply { Alteration, Done, Reply, honors, says }
 import ./search/plain_weave { allows_plain_weave }
 import ./search/search { Search }
 import ./suggestion { is_impossible }
-
-// The searches of all connections take turns with the helper threads, in order. They wait here, and
-// not in the helpers' own queue, so that a search can keep its thread from one round to the next.
-pub shared port Helpers = semaphore.Semaphore
-
-// A turn is one round, or as many as fit in this time. So a small fit only needs a few turns.
-const turn_length = 250ms
-
-// A connection may queue for only enough turns to keep the helpers busy, so that one with many fits
-// doesn't crowd out the others.
-shared port Turns = semaphore.Semaphore
+import ./turns { QueuePlaces, Turn }
 
 // Returns once it's canceled.
 pub fn run_jobs() {
-  with Turns = semaphore.Semaphore.new(cores.count()) {
+  with QueuePlaces = turns.places_for_connection() {
     tasks.workers(
       max_tasks: 2 * board.max_fits,  // Canceled searches may still be ending.
       () => Fits.notify().wait_for_item(() => Fits.next_job()),
@@ -100,7 +89,7 @@ fn stream_suggestions(job: Job) -> Done? {
 
     // The searches of a client that isn't reading wait for it, so that its mail can't pile up.
     if not Fits.notify().wait_until(forever, () => not Fits.has_mail()) { return none }
-    progress = try in_turn(job, () => run_turn(progress, job))
+    progress = try in_turn(job, turn => run_turn(progress, job, turn))
   }
 
   Done { id: job.id, outcome: if progress.fewest_changes is none { :none_found } else { :found } }
@@ -117,21 +106,16 @@ fn find_obstacles(job: Job) -> List<Obstacle>? {
       }
   }
 
-  in_turn(job, () => cores.compute(() => obstacle.find_all(job.brief)))
+  in_turn(job, _ => cores.compute(() => obstacle.find_all(job.brief)))
 }
 
 // Returns none if the call is canceled before its turn.
-fn in_turn<R: Owned>(job: Job, work: fn() -> R?) -> R? {
-  semaphore.with_permit(Turns, () => semaphore.with_permit(Helpers, () => {
-    if not Fits.is_open(job.ticket) { return none }
-    work()
-  })) catch tasks.CancelReason(_) {
-    none
-  }
+fn in_turn<R: Owned>(job: Job, work: fn(Turn) -> R?) -> R? {
+  turns.with_turn(turn => if Fits.is_open(job.ticket) { work(turn) } else { none })
 }
 
 // Runs a turn's rounds, and posts what they find. Returns none if the call is canceled.
-fn run_turn(take progress: Search, job: Job) -> Search? {
+fn run_turn(take progress: Search, job: Job, turn: Turn) -> Search? {
   claim before Fits.post(ticket, line) {
     ticket == job.ticket and any changed: Int { suggests(line, job, changed) }
   }
@@ -144,18 +128,16 @@ fn run_turn(take progress: Search, job: Job) -> Search? {
   spec must_find = allows_plain_weave(job.brief) and (had_found or (old progress).is_new())
   claim if result is some(after) and must_find { after.fewest_changes is not none }
 
-  turn_ends = Clock.monotonic() + turn_length
   loop {
     invariant (progress.fewest_changes is not none) == (had_found or Fits.post called)
     invariant if must_find { progress.is_new() or progress.fewest_changes is not none }
 
     began = Clock.monotonic()
-    (next, line) = try cores.compute(() => run_round(progress, job))
+    (next, line) = try cores.compute(() => advance(progress, job))
     if line is some(text) { Fits.post(job.ticket, text) }
     progress = next
 
-    now = Clock.monotonic()
-    time_to_spare = (turn_ends - now) - (now - began)  // if the next round takes as long
+    time_to_spare = turn.time_to_spare(began)
     if progress.is_finished() or time_to_spare <= 0s { return progress }
 
     // A client that's slow to read loses its turn, so that it doesn't hold up other connections.
@@ -174,7 +156,8 @@ spec fn suggests(line: [u8], job: Job, changed: Int) -> Bool {
   }
 }
 
-fn run_round(take progress: Search, job: Job) -> (Search, Text?) {
+// Takes the search one round further, and returns the line for any suggestion that it made.
+fn advance(take progress: Search, job: Job) -> (Search, Text?) {
   claim if result.1 is some(line) {
     result.0.fewest_changes is some(changed)
       and suggests(line, job, changed)

@@ -1,7 +1,9 @@
 import json
+import semaphore
 import sim
 import ./board { Board, Ticket }
 import ./samples { drawn, unprotected }
+import ./turns { Helpers }
 
 with Helpers = semaphore.Semaphore.new(cores.count())
 

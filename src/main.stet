@@ -8,8 +8,8 @@ import net
 import semaphore
 import tasks
 import server/listener
-import ./fitting { Helpers }
 import ./talk
+import ./turns { Helpers }
 
 data Options is cli.Cli {
   listen: net.Address,  // where clients connect
