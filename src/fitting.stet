@@ -2,12 +2,10 @@
 import cores
 import tasks
 import ./board { Fits, Job }
-import ./obstacle { Obstacle }
-import ./reason { explain }
+import ./ending { is_true_ending }
 import ./reply { Alteration, Done, Reply, honors, says }
 import ./search/plain_weave { allows_plain_weave }
 import ./search/search { Search }
-import ./suggestion { is_impossible }
 import ./turns { QueuePlaces, Turn }
 
 // Returns once it's canceled.
@@ -19,14 +17,6 @@ pub fn run_jobs() {
       job => finish_job(job),
     )
   }
-}
-
-// The ending has the job's id. It's only `impossible` if that's so, and it never says that there's
-// nothing to suggest where plain weave would do.
-spec fn is_true_ending(done: Done, job: Job) -> Bool {
-  done.id == job.id
-    and (if done.outcome is :impossible { is_impossible(job.brief) })
-    and (if done.outcome is :impossible | :none_found { not allows_plain_weave(job.brief) })
 }
 
 fn finish_job(job: Job) {
@@ -57,28 +47,11 @@ fn stream_suggestions(job: Job) -> Done? {
   }
 
   claim if result is some(done) { is_true_ending(done, job) }
+  claim if result is some(done) { done.outcome is :found | :none_found | :impossible }
   claim if result is some(done) { (done.outcome is :found) == (Fits.post called) }
-  claim if result is some(done) and allows_plain_weave(job.brief) { done.outcome is :found }
-  claim if result is some(done) and obstacle.has_hopeless_repeat(job.brief) {
-    done.outcome is :impossible
-  }
 
-  claim if result is some(done) and obstacle.has_protected_clash(job.brief) {
-    done.outcome is :impossible
-  }
-
-  claim if result is some(done) and done.outcome is :impossible {
-    any found: List<Obstacle> {
-      not found.is_empty()
-        and (every one in found { obstacle.is_true_of(one, job.brief) })
-        and done.reason == explain(found)
-    }
-  }
-
-  blockers = try find_obstacles(job)
-  if not blockers.is_empty() {
-    return Done { id: job.id, outcome: :impossible, reason: explain(blockers) }
-  }
+  ruled_out = try in_turn(job, _ => cores.compute(() => ending.rule_out(job)))
+  if ruled_out is some(done) { return done }
 
   var progress = Search.new()
   while not progress.is_finished() {
@@ -93,20 +66,6 @@ fn stream_suggestions(job: Job) -> Done? {
   }
 
   Done { id: job.id, outcome: if progress.fewest_changes is none { :none_found } else { :found } }
-}
-
-// Returns none if the call is canceled.
-fn find_obstacles(job: Job) -> List<Obstacle>? {
-  claim if result is some(found) {
-    (every one in found { obstacle.is_true_of(one, job.brief) })
-      and if found.is_empty() {
-        not obstacle.has_hopeless_repeat(job.brief) and not obstacle.has_protected_clash(job.brief)
-      } else {
-        is_impossible(job.brief) and not allows_plain_weave(job.brief)
-      }
-  }
-
-  in_turn(job, _ => cores.compute(() => obstacle.find_all(job.brief)))
 }
 
 // Returns none if the call is canceled before its turn.
