@@ -5,9 +5,8 @@ import ./brief { Brief }
 import ./floats { Float, FloatLimits, is_float, is_greatest_length, is_listed_at }
 import ./grid { Grid, columns_of, depicts }
 import ./repeat { Copies, Repeat, count_over_strip, repeated, times_woven }
-import ./selvedge { has_firm_edges, has_selvedge }
 import ./setup { Setup, is_in_order_of_first_use, is_numbered_by_first_use, weaves }
-import ./suggestion { Suggestion, meets }
+import ./suggestion { Suggestion, meets, suits_designer }
 
 pub type Reply =
   | draft(Draft)
@@ -267,10 +266,7 @@ pub spec fn honors(offer: Alteration, brief: Brief) -> Bool {
       and count_up_from_one(offer.setup)
       and offer.setup.shafts <= brief.loom.shafts
       and offer.setup.pedals <= brief.loom.pedals
-      and suggestion.keeps_motifs(brief, cloth)
-      and has_selvedge(cloth, brief.selvedge)
-      and has_firm_edges(cloth, brief.selvedge, Repeat.or_once(brief.repeat).down)
-      and suggestion.has_no_loose_thread(brief, cloth)
+      and suits_designer(brief, cloth)
       and marks_every_change(offer, brief.design, cloth)
       and measures(offer.strip, offer.setup, brief.repeat)
       and counts_strip_changes(offer, brief.repeat)

@@ -4,7 +4,7 @@ import ./brief { Brief }
 import ./floats { is_held_down }
 import ./grid { Grid, columns_of }
 import ./repeat { Repeat, repeated }
-import ./selvedge { has_firm_edges, has_selvedge }
+import ./selvedge { has_firm_edges }
 import ./setup { Setup, is_numbered_by_first_use, weaves }
 
 pub type Suggestion {
@@ -39,13 +39,7 @@ pub fn Suggestion.vet(brief: Brief, take cloth: Grid) -> Suggestion? {
 }
 
 pub spec fn meets(suggestion: Suggestion, brief: Brief) -> Bool {
-  weaves(suggestion.setup, suggestion.grid)
-    and fits_loom(brief, suggestion.setup)
-    and keeps_motifs(brief, suggestion.grid)
-    and has_selvedge(suggestion.grid, brief.selvedge)
-    and has_firm_edges(suggestion.grid, brief.selvedge, Repeat.or_once(brief.repeat).down)
-    and counts_every_change(brief.design, suggestion)
-    and has_no_loose_thread(brief, suggestion.grid)
+  solves(brief, suggestion.setup, suggestion.grid) and counts_every_change(brief.design, suggestion)
 }
 
 // No setup for this loom weaves a cloth that keeps the motifs, and has any selvedge and no loose
@@ -57,10 +51,12 @@ pub spec fn is_impossible(brief: Brief) -> Bool {
 }
 
 pub spec fn solves(brief: Brief, setup: Setup, cloth: Grid) -> Bool {
-  weaves(setup, cloth)
-    and fits_loom(brief, setup)
-    and keeps_motifs(brief, cloth)
-    and has_selvedge(cloth, brief.selvedge)
+  weaves(setup, cloth) and fits_loom(brief, setup) and suits_designer(brief, cloth)
+}
+
+// All that a cloth has to meet, whatever setup weaves it.
+pub spec fn suits_designer(brief: Brief, cloth: Grid) -> Bool {
+  keeps_motifs(brief, cloth)
     and has_firm_edges(cloth, brief.selvedge, Repeat.or_once(brief.repeat).down)
     and has_no_loose_thread(brief, cloth)
 }
@@ -69,7 +65,7 @@ spec fn fits_loom(brief: Brief, setup: Setup) -> Bool {
   setup.shafts() <= brief.loom.shafts and setup.pedals() <= brief.loom.pedals
 }
 
-pub spec fn keeps_motifs(brief: Brief, cloth: Grid) -> Bool {
+spec fn keeps_motifs(brief: Brief, cloth: Grid) -> Bool {
   cloth.has_shape_of(brief.design) and every row in 0..cloth.height() {
     every column in 0..cloth.width {
       if brief.protected.rows[row][column] {

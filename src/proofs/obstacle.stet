@@ -49,6 +49,7 @@ proof fn rules_out(obstacle: Obstacle, brief: Brief, setup: Setup, cloth: Grid) 
   if solves(brief, setup, cloth) {
     Brief { design, protected, max_float, .. } = brief
     Repeat { down, across } = Repeat.or_once(brief.repeat)
+    selvedge.shows_in_grid(cloth, brief.selvedge, down)
     match obstacle {
       :loose_down => stays_hopeless(columns_of(cloth)[0], down, max_float.warp)
       :loose_across => stays_hopeless(cloth.rows[0], across, max_float.weft)
