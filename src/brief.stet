@@ -14,9 +14,15 @@ pub data Brief {
   protected: Grid,  // marks the cells that mustn't change
   max_float: FloatLimits,
   loom: Loom,
-  repeat: Repeat? = none,
+  repeat: Repeat = Repeat {},
+  wants_strip: Bool = false,  // whether the call gave a repeat, even one of once each way
   selvedge: Selvedge? = none,
 } where design.width > 0 and design.height() > 0 and protected.has_shape_of(design)
+
+// The repeat to measure a suggestion's `strip` by, or none if it gets no strip.
+pub fn Brief.strip_repeat(self) -> Repeat? {
+  if @wants_strip { @repeat } else { none }
+}
 
 // Any selvedge is drawn in the design, and its cells are protected.
 pub spec fn is_pinned(brief: Brief) -> Bool {

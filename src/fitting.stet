@@ -126,8 +126,6 @@ fn advance(take progress: Search, job: Job) -> (Search, Text?) {
   }
 
   found = progress.run_round(job.brief)
-  (
-    progress,
-    found.map(best => Reply.suggestion(Alteration.of(job.id, best, job.brief.repeat)).line()),
-  )
+  repeat = job.brief.strip_repeat()
+  (progress, found.map(best => Reply.suggestion(Alteration.of(job.id, best, repeat)).line()))
 }

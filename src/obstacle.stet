@@ -62,7 +62,7 @@ pub fn find_all(brief: Brief) -> List<Obstacle> {
 // The three impossible repeats are one trouble, which is a limit that no thread could keep to. They
 // differ in whose limit it is: the warp's, the weft's or the selvedge's.
 fn find_in_repeat(brief: Brief) -> List<Obstacle> {
-  Repeat { down, across } = Repeat.or_once(brief.repeat)
+  Repeat { down, across } = brief.repeat
   (rows, columns) = (brief.design.height(), brief.design.width)
   var found = List<Obstacle>()
   if loosens_every_thread(down, rows, brief.max_float.warp) { found.push(:loose_down) }
@@ -92,7 +92,7 @@ fn find_in_protected_cells(brief: Brief) -> Obstacle? {
   claim if result is some(obstacle) { is_true_of(obstacle, brief) }
   claim if is_blank(brief.protected) { result is none }
 
-  Repeat { down, across } = Repeat.or_once(brief.repeat)
+  Repeat { down, across } = brief.repeat
   rows = threads_of(brief.design, brief.protected)
   columns = threads_of(brief.design.transposed(), brief.protected.transposed())
   if columns.find_where(thread => is_loose(thread, down, brief.max_float.warp)) is some(column) {

@@ -268,8 +268,8 @@ pub spec fn honors(offer: Alteration, brief: Brief) -> Bool {
       and offer.setup.pedals <= brief.loom.pedals
       and suits_designer(brief, cloth)
       and marks_every_change(offer, brief.design, cloth)
-      and measures(offer.strip, offer.setup, brief.repeat)
-      and counts_strip_changes(offer, brief.repeat)
+      and measures(offer.strip, offer.setup, brief.strip_repeat())
+      and counts_strip_changes(offer, brief.strip_repeat())
   }
 }
 
@@ -297,7 +297,7 @@ spec fn marks_every_change(offer: Alteration, design: Grid, cloth: Grid) -> Bool
 pub fn Alteration.of(id: Str, found: Suggestion, repeat: Repeat?) -> Alteration {
   claim result.id == id
   claim every brief: Brief {
-    if meets(found, brief) and brief.repeat == repeat { honors(result, brief) }
+    if meets(found, brief) and brief.strip_repeat() == repeat { honors(result, brief) }
   }
 
   claim measures(result.strip, result.setup, repeat) and counts_strip_changes(result, repeat)

@@ -178,7 +178,8 @@ pub spec fn asks_for(call: Fit, brief: Brief) -> Bool {
   depicts(call.grid, brief.design)
     and brief.max_float == call.max_float
     and brief.loom == call.loom
-    and brief.repeat == call.repeat
+    and brief.repeat == Repeat.or_once(call.repeat)
+    and brief.strip_repeat() == call.repeat
     and brief.selvedge == call.selvedge
     and match call.protected {
       some(picture) => depicts(picture, brief.protected)
@@ -205,7 +206,8 @@ pub fn Fit.read_brief(self) -> Brief fails Refusal {
     protected,
     max_float: @max_float,
     loom: @loom,
-    repeat: @repeat,
+    repeat: Repeat.or_once(@repeat),
+    wants_strip: @repeat is not none,
     selvedge: @selvedge,
   }
 }

@@ -103,7 +103,7 @@ pub fn tiny_edged_brief(seed: Int) -> Brief {
     protected: random_grid(edit rng, height, width, 0.15),
     max_float: FloatLimits { warp: rng.between(1, 4), weft: rng.between(1, 4) },
     loom: Loom { shafts: rng.between(1, 4), pedals: rng.between(1, 4) },
-    repeat: if rng.chance(0.5) { random_repeat(edit rng, height, width) } else { none },
+    repeat: if rng.chance(0.5) { random_repeat(edit rng, height, width) } else { Repeat {} },
     selvedge: if rng.chance(0.7) { 1 } else { 2 },
   }
 }
@@ -112,7 +112,7 @@ pub fn tiny_edged_brief(seed: Int) -> Brief {
 pub fn fewest_possible(brief: Brief) -> Int? {
   (height, width) = (brief.design.height(), brief.design.width)
   (design, protected) = (as_bits(brief.design), as_bits(brief.protected))
-  Repeat { down, across } = (brief.repeat else Repeat {})
+  Repeat { down, across } = brief.repeat
   (row_order, column_order) = (laid_out(height, down), laid_out(width, across))
   var fewest: Int? = none
   for changes in 0..1 << (height * width) {

@@ -23,12 +23,13 @@ pub fn Suggestion.vet(brief: Brief, take cloth: Grid) -> Suggestion? {
   claim (result is not none) == any setup: Setup { solves(brief, setup, cloth) }
   claim if result is some(suggestion) { suggestion.grid == cloth and meets(suggestion, brief) }
 
-  repeat = Repeat.or_once(brief.repeat)
-  if brief.selvedge is some(edge) and not selvedge.is_firm(edge, cloth, repeat.down) { return none }
+  if brief.selvedge is some(edge) and not selvedge.is_firm(edge, cloth, brief.repeat.down) {
+    return none
+  }
 
   setup = Setup.derive(cloth)
   if setup.shafts() > brief.loom.shafts or setup.pedals() > brief.loom.pedals { return none }
-  if not brief.max_float.allow(cloth, repeat) { return none }
+  if not brief.max_float.allow(cloth, brief.repeat) { return none }
 
   changes = brief.design.differences(cloth)
   if changes.overlaps(brief.protected) { return none }
@@ -57,7 +58,7 @@ pub spec fn solves(brief: Brief, setup: Setup, cloth: Grid) -> Bool {
 // All that a cloth has to meet, whatever setup weaves it.
 pub spec fn suits_designer(brief: Brief, cloth: Grid) -> Bool {
   keeps_motifs(brief, cloth)
-    and has_firm_edges(cloth, brief.selvedge, Repeat.or_once(brief.repeat).down)
+    and has_firm_edges(cloth, brief.selvedge, brief.repeat.down)
     and has_no_loose_thread(brief, cloth)
 }
 
@@ -89,7 +90,7 @@ spec fn counts_every_change(design: Grid, suggestion: Suggestion) -> Bool {
 
 // Each of the strip's threads is one of the cloth's, repeated along its length.
 pub spec fn has_no_loose_thread(brief: Brief, cloth: Grid) -> Bool {
-  Repeat { down, across } = Repeat.or_once(brief.repeat)
+  Repeat { down, across } = brief.repeat
   (every thread in columns_of(cloth) { is_held_down(repeated(thread, down), brief.max_float.warp) })
     and (every thread in cloth.rows {
       is_held_down(repeated(thread, across), brief.max_float.weft)

@@ -48,7 +48,7 @@ proof fn rules_out(obstacle: Obstacle, brief: Brief, setup: Setup, cloth: Grid) 
 
   if solves(brief, setup, cloth) {
     Brief { design, protected, max_float, .. } = brief
-    Repeat { down, across } = Repeat.or_once(brief.repeat)
+    Repeat { down, across } = brief.repeat
     selvedge.shows_in_grid(cloth, brief.selvedge, down)
     match obstacle {
       :loose_down => stays_hopeless(columns_of(cloth)[0], down, max_float.warp)
@@ -114,7 +114,7 @@ proof fn spares_plain_weave(obstacle: Obstacle, brief: Brief) {
   if not protects_only_plain_weave(brief) or has_hopeless_repeat(brief) { return }
   if not is_true_of(obstacle, brief) { return }
   Brief { design, protected, max_float, .. } = brief
-  Repeat { down, across } = Repeat.or_once(brief.repeat)
+  Repeat { down, across } = brief.repeat
   match obstacle {
     :loose_down | :loose_across | :ragged_seams | :protected_in_selvedge(_, _) => {}
     :loose_column(column) => plain_cells_hold(

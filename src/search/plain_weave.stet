@@ -24,7 +24,7 @@ pub fn suggest(brief: Brief) -> Suggestion? {
 
   cloth = weave(brief.design)
   proof holds_every_thread(brief, cloth)
-  proof selvedge.holds_unless_broken(cloth, brief.selvedge, Repeat.or_once(brief.repeat).down)
+  proof selvedge.holds_unless_broken(cloth, brief.selvedge, brief.repeat.down)
   Suggestion.vet(brief, cloth)
 }
 
@@ -53,7 +53,7 @@ proof fn holds_every_thread(brief: Brief, cloth: Grid) {
   claim has_hopeless_repeat(brief) or has_no_loose_thread(brief, cloth)
 
   if has_hopeless_repeat(brief) { return }
-  Repeat { down, across } = Repeat.or_once(brief.repeat)
+  Repeat { down, across } = brief.repeat
   prove every thread in columns_of(cloth) {
     is_held_down(repeated(thread, down), brief.max_float.warp)
   } by {

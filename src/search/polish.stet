@@ -2,7 +2,6 @@
 // rises, and the moves go on.
 import random { Rng }
 import ../brief { Brief, is_pinned }
-import ../repeat { Repeat }
 import ../selvedge
 import ../setup { Setup }
 import ./moves { Costs }
@@ -78,7 +77,7 @@ fn opening_costs(pinned: Brief, edit rng: Rng) -> Costs {
   Costs {
     lifting,
     max_float: pinned.max_float,
-    repeat: Repeat.or_once(pinned.repeat),
+    repeat: pinned.repeat,
     float_penalty: 1 << rng.between(1, 6),
   }
 }

@@ -3,7 +3,6 @@
 // been found so far, or stop. It counts work and not time, so a brief always gets the same answers.
 import random { Rng }
 import ../brief { Brief, is_pinned }
-import ../repeat { Repeat }
 import ../selvedge
 import ../setup { Setup }
 import ../suggestion { Suggestion, meets, solves }
@@ -63,7 +62,7 @@ pub fn Search.run_round(edit self, brief: Brief) -> Suggestion? {
   // The search aims at the design with its selvedge, but what it finds is held to the brief itself.
   edged = brief.selvedge.map(edge => brief.pin(edge))
   pinned = edged else brief
-  proof selvedge.shows_in_grid(brief.design, brief.selvedge, Repeat.or_once(brief.repeat).down)
+  proof selvedge.shows_in_grid(brief.design, brief.selvedge, brief.repeat.down)
   found = if @rounds == 0 { @first_round(brief, pinned) } else { @trial_round(brief, pinned) }
   @rounds += 1
 

@@ -134,7 +134,7 @@ test "a fit does as well as any twill that agrees with its protected cells" {
     protected,
     max_float: FloatLimits { warp: longest + spare[0], weft: longest + spare[1] },
     loom: Loom { shafts: period + spare[2], pedals: period + spare[3] },
-    repeat: if rng.chance(0.2) { Repeat {} } else { none },
+    wants_strip: rng.chance(0.2),
   }
 
   changed = design.differences(cloth).marked_count()
@@ -180,7 +180,7 @@ test "an unprotected selvedge gets a suggestion at once, unless its repeat is ho
   (height, width) = (rng.between(1, 6), rng.between(1, 18))
   brief = Brief {
     ..unprotected(random_grid(edit rng, height, width, 0.7), 2, 2, rng.between(1, 3)),
-    repeat: if repeats { random_repeat(edit rng, height, width) } else { none },
+    repeat: if repeats { random_repeat(edit rng, height, width) } else { Repeat {} },
     selvedge: edge,
   }
 

@@ -16,7 +16,7 @@ data Twill { slant: Slant, period: Int, start: Int, lifted: Int }
 pub fn suggest(brief: Brief) -> Suggestion? {
   claim if result is some(found) { meets(found, brief) }
 
-  Repeat { down, across } = Repeat.or_once(brief.repeat)
+  Repeat { down, across } = brief.repeat
   if down.times > 1 or across.times > 1 or brief.selvedge is not none { return none }
   Suggestion.vet(brief, try nearest(brief))
 }

@@ -5,7 +5,7 @@ part of obstacle
 // The rows or columns that the obstacle names really are as its reason says.
 pub spec fn is_true_of(obstacle: Obstacle, brief: Brief) -> Bool {
   Brief { design, protected, max_float, loom, repeat, .. } = brief
-  Repeat { down, across } = Repeat.or_once(repeat)
+  Repeat { down, across } = repeat
   match obstacle {
     :loose_down => is_hopeless(down, design.height(), max_float.warp)
     :loose_across => is_hopeless(across, design.width, max_float.weft)
