@@ -3,17 +3,18 @@ import net
 import tasks
 import server/listener { Connection }
 import ./board { Board, Fits }
+import ./call_line { makes_call }
 import ./fitting
 import ./grid { Grid, depicts }
 import ./repeat { Repeat }
 import ./reply { Reply }
-import ./request { Refusal, Request, makes_call }
+import ./request { Refusal, Request }
 
 // At worst, a design has as many loose threads as cells.
 const float_reply_memory_per_cell = 200
 
 // This has room for all of a connection's fits, and a quick call.
-const max_read_ahead = (board.max_fits + 1) * request.max_line_size
+const max_read_ahead = (board.max_fits + 1) * call_line.max_size
 
 pub const options: listener.Options = listener.Options {
   read_timeout: 60s,  // This is set because `next_line` changes the idle timeout, its default.
@@ -46,7 +47,7 @@ fn answer_calls(edit connection: Connection) {
     line = next_line(edit connection) catch :closed { return finish_fits(edit connection) }
 
     // This closes the connection, since the client may be speaking some other protocol.
-    id = request.id_of(line) catch e { return send_last(edit connection, "{e}") }
+    id = call_line.id_of(line) catch e { return send_last(edit connection, "{e}") }
     response = answer(edit connection, line) catch Refusal { message } {
       Reply.error(reply.Error { id, message })
     }
@@ -68,7 +69,7 @@ fn next_line(edit connection: Connection) -> List<u8> {
     waited = Clock.monotonic() - quiet_since
     connection.idle_timeout = if Fits.is_empty() { waited + options.idle_timeout } else { forever }
     connection.mark_idle()
-    line = connection.read_line_or(request.max_line_size, Fits.notify(), () => Fits.has_mail())
+    line = connection.read_line_or(call_line.max_size, Fits.notify(), () => Fits.has_mail())
     return line else continue
   }
 }
@@ -158,7 +159,7 @@ fn answer(edit connection: Connection, line: [u8]) -> Reply? {
     if makes_call(line, Request.fit(call)) { succeeds == (Fits.start returned :started) }
   }
 
-  match request.parse(line) {
+  match call_line.parse(line) {
     :draft(call) => {
       design = request.read_design(call.grid, call.repeat)
       return :draft(reply.Draft.of(call.id, design, call.repeat))
@@ -204,7 +205,7 @@ pub fn send_goodbye(socket: net.Conn, reason: listener.EndReason) {
     :full => "the server is full"
     :draining => "the server is shutting down"
     :idle => "the connection was idle for too long"
-    :too_long => "a line may have at most {request.max_line_size} bytes"
+    :too_long => "a line may have at most {call_line.max_size} bytes"
     :stopped(_) | :closed | :aborted => return
   }
 
