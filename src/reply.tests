@@ -30,8 +30,8 @@ test "loose threads are listed as walking along each thread finds them" (seed: u
   expect (warp + weft).all(loose => loose.seam is none)
 }
 
-// Weaves each thread in full, and lists its floats by the ticket's words. It returns each as
-// (thread, first cell, length, face, seam).
+// Weaves each thread in full, and lists its floats as README.md says of a `repeat`. It returns each
+// as (thread, first cell, length, face, seam).
 fn strip_runs(
   threads: [Text],
   copies: Copies,

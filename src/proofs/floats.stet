@@ -182,45 +182,6 @@ pub proof fn is_told(
   prove is_too_long(float, cells, copies, limit)
 }
 
-proof fn has_one_place(cells: [Bool], copies: Copies, from: Int, to: Int, at: Int) {
-  require stays_on_one_face(repeated(cells, copies), from, to), from <= at < to
-  claim place_of(cells, copies, source(copies, cells.size, at))
-    == place_of(cells, copies, source(copies, cells.size, from))
-  decreases at - from
-
-  if at > from {
-    has_one_place(cells, copies, from, to, at - 1)
-    next_line(copies, cells.size, at - 1)
-  }
-}
-
-// No float of the strip is told of twice: it lies over at most one place where a float is listed.
-pub proof fn is_told_once(cells: [Bool], copies: Copies, from: Int, to: Int, a: Int, b: Int) {
-  require is_listed_at(cells, copies, a), lies_over(cells, copies, a, from, to)
-  require is_listed_at(cells, copies, b), lies_over(cells, copies, b, from, to)
-  claim a == b
-
-  prove every at in from..to {
-    place_of(cells, copies, source(copies, cells.size, at))
-      == place_of(cells, copies, source(copies, cells.size, from))
-  } by {
-    has_one_place(cells, copies, from, to, at)
-  }
-}
-
-// With one copy, the strip is the grid, and the floats are the grid's own.
-pub proof fn without_repeat(float: Float, cells: [Bool], limit: Int) {
-  claim repeated(cells, once) == cells
-  claim is_too_long(float, cells, once, limit)
-    == (is_float(cells, float.start, float.start + float.length)
-      and float.length > limit
-      and not float.is_joined)
-
-  if is_listed_at(cells, once, float.start) {
-    greatest_length(cells, once, float.start, float_end(cells, float.start), float.length)
-  }
-}
-
 proof fn alternates(cells: [Bool], at: Int) {
   require is_held_down(cells, 1), 0 <= at < cells.size
   claim (cells[at] == cells[0]) == (at % 2 == 0)
@@ -264,5 +225,46 @@ pub proof fn plain_thread_holds(cells: [Bool], copies: Copies, limit: Length) {
 
       no_copy_is_longer(cells, copies, line, line + 1, from, to, from)
     }
+  }
+}
+
+proof fn has_one_place(cells: [Bool], copies: Copies, from: Int, to: Int, at: Int) {
+  require stays_on_one_face(repeated(cells, copies), from, to), from <= at < to
+  claim place_of(cells, copies, source(copies, cells.size, at))
+    == place_of(cells, copies, source(copies, cells.size, from))
+  decreases at - from
+
+  if at > from {
+    has_one_place(cells, copies, from, to, at - 1)
+    next_line(copies, cells.size, at - 1)
+  }
+}
+
+// No proof calls this, but it backs the "once" of rule 6 in NOTES.md. A reply's claims only say
+// that no place is listed twice. This adds that a float of the strip lies over at most one of them.
+pub proof fn is_told_once(cells: [Bool], copies: Copies, from: Int, to: Int, a: Int, b: Int) {
+  require is_listed_at(cells, copies, a), lies_over(cells, copies, a, from, to)
+  require is_listed_at(cells, copies, b), lies_over(cells, copies, b, from, to)
+  claim a == b
+
+  prove every at in from..to {
+    place_of(cells, copies, source(copies, cells.size, at))
+      == place_of(cells, copies, source(copies, cells.size, from))
+  } by {
+    has_one_place(cells, copies, from, to, at)
+  }
+}
+
+// No proof calls this either. It backs rule 6 for a call with no repeat: with one copy, the strip
+// is the grid, and the floats that are listed are the grid's own, with no `seam`.
+pub proof fn without_repeat(float: Float, cells: [Bool], limit: Int) {
+  claim repeated(cells, once) == cells
+  claim is_too_long(float, cells, once, limit)
+    == (is_float(cells, float.start, float.start + float.length)
+      and float.length > limit
+      and not float.is_joined)
+
+  if is_listed_at(cells, once, float.start) {
+    greatest_length(cells, once, float.start, float_end(cells, float.start), float.length)
   }
 }
