@@ -15,9 +15,8 @@
 12. The same `fit` always gets the same suggestions, however busy the server is.
 
 ## Other rules
-- Every thread is on one shaft and every row has one pedal, even a thread that's never lifted or a row that lifts nothing.
-- Crosswise floats count as well as lengthwise ones, on both faces of the cloth. They're listed thread by thread, and in order along each thread.
-- A suggestion also mends loose threads that the designer drew, even if the design fits the loom.
+- Even a thread that's never lifted has a shaft, and a row that lifts nothing has a pedal.
+- Floats are listed thread by thread, and in order along each thread.
 - A strip's outer edges join nothing.
 - A `repeat` that's empty, or once each way, still gets a `strip`, but counts as none when twills are tried.
 - A null `repeat` or `protected` is as if left out. A null `down` or `across` is refused, and so is an unknown field that's null, such as a `selvedge` on `draft` or `floats`.
