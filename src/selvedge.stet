@@ -44,7 +44,6 @@ pub fn is_firm(selvedge: Selvedge, cloth: Grid, down: Copies) -> Bool {
   require cloth.width > 0, cloth.height() > 0
   claim result == has_firm_edges(cloth, selvedge, down)
 
-  proof shows_in_grid(cloth, selvedge, down)
   if draw_on(selvedge, cloth) != cloth { return false }
   proof holds_unless_broken(cloth, selvedge, down)
   not loosens_every_thread(down, cloth.height(), max_float)
@@ -53,8 +52,6 @@ pub fn is_firm(selvedge: Selvedge, cloth: Grid, down: Copies) -> Bool {
 // The strip begins with the grid, so firm edges mean that the grid itself has the selvedge.
 pub proof fn shows_in_grid(cloth: Grid, asked: Selvedge?, down: Copies) {
   claim if has_firm_edges(cloth, asked, down) { has_selvedge(cloth, asked) }
-
-  if cloth.height() > 0 { first_copy(down, cloth.height()) }
 }
 
 // A cloth's selvedge runs on through the strip, unless no thread could change face at every row.

@@ -60,10 +60,10 @@ proof fn holds_every_thread(brief: Brief, cloth: Grid) {
     plain_thread_holds(thread, down, brief.max_float.warp)
   }
 
-  // The weft holds for the same reason as the warp.
   prove every thread in cloth.rows {
     is_held_down(repeated(thread, across), brief.max_float.weft)
   } by {
+    // The weft holds for the same reason as the warp.
     plain_thread_holds(thread, across, brief.max_float.weft)
   }
 }
